@@ -1,0 +1,70 @@
+// Numbers with about 96 decimal places.
+//
+// A construction keeps asking whether two things coincide or touch, and its rounding errors can
+// double with each step. An F64 would give wrong answers after a few dozen such steps.
+import big { Integer }
+
+const fraction_bits = 320
+
+// Below about 1e-50, a difference is rounding error. Above about 1e-30, it's real.
+const noise_bits = fraction_bits - 166
+const certain_bits = fraction_bits - 100
+
+pub type Real { scaled: Integer }
+
+pub type Sign = negative | zero | positive
+
+// A number is too large to be rounding error, and too small to be sure that it isn't.
+pub data TooClose {}
+
+pub fn Real.new(whole: Int) -> Real { Real { scaled: Integer.from_int(whole).shl(fraction_bits) } }
+
+pub fn Real.ratio(numerator: Int, denominator: Int) -> Real {
+  Real(numerator).over(Real(denominator))
+}
+
+pub fn Real.plus(self, other: Real) -> Real { Real { scaled: @scaled.add(other.scaled) } }
+
+pub fn Real.minus(self, other: Real) -> Real { Real { scaled: @scaled.sub(other.scaled) } }
+
+pub fn Real.negated(self) -> Real { Real { scaled: @scaled.neg() } }
+
+pub fn Real.abs(self) -> Real { Real { scaled: @scaled.abs() } }
+
+pub fn Real.times(self, other: Real) -> Real {
+  Real { scaled: @scaled.mul(other.scaled).shr(fraction_bits) }
+}
+
+pub fn Real.squared(self) -> Real { @times(self) }
+
+pub fn Real.over(self, divisor: Real) -> Real {
+  scaled = @scaled.shl(fraction_bits).div_rounded(divisor.scaled, :half_even)
+    else panic("callers test a divisor's sign first")
+  Real { scaled }
+}
+
+pub fn Real.sqrt(self) -> Real {
+  require not @scaled.negative
+
+  Real { scaled: @scaled.magnitude.shl(fraction_bits).sqrt().to_integer() }
+}
+
+// Every geometric decision comes down to this, so it fails where it would have to guess.
+pub fn Real.sign(self) -> Sign {
+  bits = @scaled.magnitude.bit_length()
+  if bits <= noise_bits { return :zero }
+  if bits <= certain_bits { fail TooClose {} }
+  if @scaled.negative { :negative } else { :positive }
+}
+
+pub fn Real.is_zero(self) -> Bool { @sign() is :zero }
+
+pub fn Real.equals(self, other: Real) -> Bool { @minus(other).is_zero() }
+
+pub fn Real.exceeds(self, other: Real) -> Bool { @minus(other).sign() is :positive }
+
+// Returns the nearest whole number. A half goes up, even if rounding error left it just short.
+pub fn Real.rounded(self) -> Integer {
+  one = Integer.from_int(1)
+  @scaled.add(one.shl(fraction_bits - 1)).add(one.shl(certain_bits)).shr(fraction_bits)
+}

@@ -1,0 +1,31 @@
+fn tenth_to_the(power: Int) -> Real {
+  var value = Real(1)
+  for _ in 0..power { value = value.over(Real(10)) }
+  value
+}
+
+test "arithmetic agrees with whole numbers" (a: i32, b: i32) {
+  expect Real(a).plus(Real(b)).rounded().to_int() == Int(a) + b
+  expect Real(a).minus(Real(b)).rounded().to_int() == Int(a) - b
+  expect Real(a).times(Real(b)).rounded().to_int() == Int(a) * b
+  expect Real(a).exceeds(Real(b)) == (a > b)
+  expect Real(a).equals(Real(b)) == (a == b)
+}
+
+test "rounding error is ignored" (a: u32, b: i32) {
+  expect Real(a).sqrt().squared().equals(Real(a))
+  if b != 0 { expect Real.ratio(a, b).times(Real(b)).equals(Real(a)) }
+}
+
+test "a tiny number is real, noise, or too close to tell" {
+  expect tenth_to_the(29).sign() == :positive
+  expect tenth_to_the(29).negated().sign() == :negative
+  expect tenth_to_the(each(31, 49)).sign() fails TooClose {}
+  expect tenth_to_the(51).sign() == :zero
+}
+
+test "a half rounds up, however it was reached" {
+  expect Real.ratio(1, 3).times(Real.ratio(3, 2)).rounded().to_int() == 1
+  expect Real.ratio(-1, 2).rounded().to_int() == 0
+  expect Real.ratio(499, 1000).rounded().to_int() == 0
+}
