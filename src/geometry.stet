@@ -1,0 +1,111 @@
+// Points, lines and circles, and where they cross. Lengths are in sides of the tile, and y goes up.
+import ./real { Real, TooClose }
+
+pub data Point { x: Real, y: Real }
+
+// A line has no ends. Its direction has length 1.
+pub type Line { pub readonly origin: Point, pub readonly direction: Point }
+
+pub data Circle { center: Point, radius: Real }
+
+pub type Curve = line(Line) | circle(Circle)
+
+pub fn Point.new(x: Int, y: Int) -> Point { Point { x: Real(x), y: Real(y) } }
+
+pub fn Point.plus(self, other: Point) -> Point {
+  Point { x: @x.plus(other.x), y: @y.plus(other.y) }
+}
+
+pub fn Point.minus(self, other: Point) -> Point {
+  Point { x: @x.minus(other.x), y: @y.minus(other.y) }
+}
+
+pub fn Point.times(self, factor: Real) -> Point {
+  Point { x: @x.times(factor), y: @y.times(factor) }
+}
+
+pub fn Point.dot(self, other: Point) -> Real { @x.times(other.x).plus(@y.times(other.y)) }
+
+pub fn Point.turned_left(self) -> Point { Point { x: @y.negated(), y: @x } }
+
+pub fn Point.distance_to(self, other: Point) -> Real {
+  offset = other.minus(self)
+  offset.dot(offset).sqrt()
+}
+
+pub fn Point.coincides(self, other: Point) -> Bool { @distance_to(other).is_zero() }
+
+// The points have to be apart.
+pub fn Line.through(from: Point, to: Point) -> Line {
+  offset = to.minus(from)
+  length = from.distance_to(to)
+  Line { origin: from, direction: Point { x: offset.x.over(length), y: offset.y.over(length) } }
+}
+
+// With `leftward`, gives a point's coordinates on axes that lie along the line and across it.
+pub fn Line.along(self, point: Point) -> Real { point.minus(@origin).dot(@direction) }
+
+pub fn Line.leftward(self, point: Point) -> Real {
+  point.minus(@origin).dot(@direction.turned_left())
+}
+
+pub fn Line.point_at(self, along: Real, leftward: Real) -> Point {
+  @origin.plus(@direction.times(along)).plus(@direction.turned_left().times(leftward))
+}
+
+// Returns the sine of the counterclockwise angle from this line to the other.
+pub fn Line.sine_to(self, other: Line) -> Real { other.direction.dot(@direction.turned_left()) }
+
+// Returns how far along this line the other one crosses it, or none if they're parallel.
+pub fn Line.meets_at(self, other: Line) -> Real? {
+  sine = @sine_to(other)
+  if sine.is_zero() { none } else { other.leftward(@origin).over(sine) }
+}
+
+pub fn Line.has(self, point: Point) -> Bool { @leftward(point).is_zero() }
+
+pub fn Curve.coincides(self, other: Curve) -> Bool {
+  match (self, other) {
+    (:line(a), :line(b)) => a.sine_to(b).is_zero() and a.has(b.origin)
+    (:circle(a), :circle(b)) => a.center.coincides(b.center) and a.radius.equals(b.radius)
+    else => false
+  }
+}
+
+// Curves that touch have one crossing. Curves that coincide have no separate ones to list.
+pub fn crossings(first: Curve, second: Curve) -> List<Point> {
+  match (first, second) {
+    (:line(a), :line(b)) => [a.point_at(a.meets_at(b) else return [], Real(0))]
+    (:line(line), :circle(circle)) => line_circle_crossings(line, circle)
+    (:circle(circle), :line(line)) => line_circle_crossings(line, circle)
+    (:circle(a), :circle(b)) => circle_crossings(a, b)
+  }
+}
+
+fn line_circle_crossings(line: Line, circle: Circle) -> List<Point> {
+  middle = line.along(circle.center)
+  offsets = chord_ends(circle.radius, line.leftward(circle.center))
+  offsets.map(offset => line.point_at(middle.plus(offset), Real(0)))
+}
+
+fn circle_crossings(a: Circle, b: Circle) -> List<Point> {
+  apart = a.center.distance_to(b.center)
+  if apart.is_zero() { return [] }
+
+  axis = Line.through(a.center, b.center)
+  squares = apart.squared().plus(a.radius.squared()).minus(b.radius.squared())
+  to_chord = squares.over(apart.plus(apart))
+  chord_ends(a.radius, to_chord).map(offset => axis.point_at(to_chord, offset))
+}
+
+// Returns where a chord at this distance from a circle's center ends, measured from its middle.
+fn chord_ends(radius: Real, from_center: Real) -> List<Real> {
+  match radius.minus(from_center.abs()).sign() {
+    :negative => []
+    :zero => [Real(0)]
+    :positive => {
+      half = radius.squared().minus(from_center.squared()).sqrt()
+      [half.negated(), half]
+    }
+  }
+}
