@@ -6,7 +6,7 @@
 import ./atlas { Atlas, Shape }
 import ./choice { Choice, chosen_crossing }
 import ./geometry { Circle, Curve, Line, Point }
-import ./step { Action, Id, Step }
+import ./step { Action, Id, Segment, Step }
 import ./tile { Tile }
 
 pub type Figure {
@@ -77,4 +77,17 @@ pub fn Figure.point(self, id: Id) -> read Point {
 pub fn Figure.curve(self, id: Id) -> read Curve {
   :curve(curve) = @shape(id) else panic("callers know which ids are curves")
   curve
+}
+
+// Returns the points that a line was drawn through, or none if `id` isn't a line.
+pub fn Figure.line_points(self, id: Id) -> Segment? {
+  if @steps[id].action is :line(from, to) { Segment { from, to } } else { none }
+}
+
+// The tile is to the left of each edge.
+pub fn Figure.edges(self) -> List<Segment> {
+  List.filled_by(@corners.size, at => Segment {
+    from: @corners[at],
+    to: @corners[(at + 1) % @corners.size],
+  })
 }

@@ -19,3 +19,6 @@ pub fn Action.inputs(self) -> List<Id> {
     :crossing(first, second) => [first, second]
   }
 }
+
+// A stretch to paint, between two points.
+pub data Segment { from: Id, to: Id }
