@@ -22,3 +22,28 @@ pub fn Action.inputs(self) -> List<Id> {
 
 // A stretch to paint, between two points.
 pub data Segment { from: Id, to: Id }
+
+pub spec fn is_made(steps: [Step], id: Id) -> Bool {
+  any step in steps { step.makes == id }
+}
+
+// Each step uses only what earlier ones made, and each segment ends at points that were made.
+pub spec fn can_be_followed(steps: [Step], segments: [Segment]) -> Bool {
+  (every at, step in steps {
+    every input in step.action.inputs() { is_made(steps[..at], input) }
+  }) and every segment in segments { is_made(steps, segment.from) and is_made(steps, segment.to) }
+}
+
+pub spec fn is_used(id: Id, steps: [Step], segments: [Segment]) -> Bool {
+  (any step in steps { step.action.inputs().has(id) })
+    or any segment in segments { segment.from == id or segment.to == id }
+}
+
+// Without any one of the steps, a later step or a segment would lack something.
+pub spec fn all_needed(steps: [Step], segments: [Segment]) -> Bool {
+  every at, step in steps { is_used(step.makes, steps[at + 1..], segments) }
+}
+
+pub spec fn each_made_once(steps: [Step]) -> Bool {
+  every at, step in steps { not is_made(steps[..at], step.makes) }
+}
