@@ -47,3 +47,13 @@ pub spec fn all_needed(steps: [Step], segments: [Segment]) -> Bool {
 pub spec fn each_made_once(steps: [Step]) -> Bool {
   every at, step in steps { not is_made(steps[..at], step.makes) }
 }
+
+pub spec fn is_listed(segments: [Segment], a: Id, b: Id) -> Bool {
+  any segment in segments {
+    (segment.from == a and segment.to == b) or (segment.from == b and segment.to == a)
+  }
+}
+
+pub spec fn each_listed_once(segments: [Segment]) -> Bool {
+  every at, segment in segments { not is_listed(segments[..at], segment.from, segment.to) }
+}

@@ -1,0 +1,70 @@
+// Treats shapes that coincide as one. `originals` gives the id that each id is merged into.
+import ./step {
+  Action, Id, Segment, Step, can_be_followed, each_listed_once, each_made_once, is_listed, is_made,
+}
+
+// Keeps the first step that makes each shape.
+pub fn merged_steps(steps: [Step], originals: [Id]) -> List<Step> {
+  proved require can_be_followed(steps, [])
+  claim can_be_followed(result, [])
+  claim each_made_once(result)
+  claim every step in steps { is_made(result, originals[step.makes]) }
+
+  var merged = List<Step>(), made = Set<Id>()
+  for at, step in steps {
+    invariant every id: Id { made.has(id) == is_made(merged, id) }
+    invariant every earlier in steps[..at] { made.has(originals[earlier.makes]) }
+    invariant can_be_followed(merged, [])
+    invariant each_made_once(merged)
+
+    makes = originals[step.makes]
+    if made.has(makes) { continue }
+    made.add(makes)
+    merged.push(Step { makes, action: merged_action(step.action, originals) })
+  }
+
+  merged
+}
+
+fn merged_action(action: Action, originals: [Id]) -> Action {
+  match action {
+    :corner(number) => :corner(number)
+    :line(from, to) => :line(originals[from], originals[to])
+    :circle(center, from, to) => :circle(originals[center], originals[from], originals[to])
+    :crossing(first, second) => :crossing(originals[first], originals[second])
+  }
+}
+
+// Keeps the first of the segments that join the same two points, in either direction.
+pub fn merged_segments(segments: [Segment], originals: [Id]) -> List<Segment> {
+  claim each_listed_once(result)
+  claim every segment in segments {
+    is_listed(result, originals[segment.from], originals[segment.to])
+  }
+
+  claim every listed in result {
+    any segment in segments {
+      listed.from == originals[segment.from] and listed.to == originals[segment.to]
+    }
+  }
+
+  var merged = List<Segment>(), joined = Set<(Id, Id)>()
+  for at, segment in segments {
+    invariant every a: Id {
+      every b: Id { joined.has((a, b)) == is_listed(merged, a, b) }
+    }
+
+    invariant each_listed_once(merged)
+    invariant every earlier in segments[..at] {
+      is_listed(merged, originals[earlier.from], originals[earlier.to])
+    }
+
+    (from, to) = (originals[segment.from], originals[segment.to])
+    if joined.has((from, to)) { continue }
+    joined.add((from, to))
+    joined.add((to, from))
+    merged.push(Segment { from, to })
+  }
+
+  merged
+}

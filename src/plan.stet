@@ -1,0 +1,42 @@
+// What the apprentice is told to draw and to paint.
+import ./figure { Figure }
+import ./merge { merged_segments, merged_steps }
+import ./prune { needed_steps }
+import ./step {
+  Segment, Step, all_needed, can_be_followed, each_listed_once, each_made_once, is_listed, is_made,
+}
+
+pub type Plan { pub readonly steps: List<Step>, pub readonly segments: List<Segment> }
+  claim can_be_followed(@steps, @segments)
+  claim all_needed(@steps, @segments)
+  claim each_made_once(@steps)
+  claim each_listed_once(@segments)
+
+pub fn Plan.new(figure: Figure, trimmed: [Segment]) -> Plan {
+  require every segment in trimmed {
+    segment.from < figure.steps.size and segment.to < figure.steps.size
+  }
+
+  claim every segment in trimmed {
+    is_listed(
+      result.segments,
+      figure.atlas.originals[segment.from],
+      figure.atlas.originals[segment.to],
+    )
+  }
+
+  prove every at, step in figure.steps {
+    every input in step.action.inputs() { figure.steps[..at][input].makes == input }
+  }
+
+  prove every segment in trimmed {
+    figure.steps[segment.from].makes == segment.from
+      and figure.steps[segment.to].makes == segment.to
+  }
+
+  // Pruning comes first, or a dead end that happened on a needed point would become the way to
+  // construct it. It comes last too, since a step that's merged away leaves others unused.
+  merged = merged_steps(needed_steps(figure.steps, trimmed), figure.atlas.originals)
+  segments = merged_segments(trimmed, figure.atlas.originals)
+  Plan { steps: needed_steps(merged, segments), segments }
+}
