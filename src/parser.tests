@@ -1,0 +1,28 @@
+fn complaint(text: Str) -> Text? {
+  _ = parse_design("f", text) catch mistake { return mistake.text() }
+  none
+}
+
+test "a design is read, whatever its comments, line ends and alphabet" {
+  design =
+    parse_design("f", "\u{feff}# star\r\ntile square A, Б\r\no'rta = line(A,\n Б) # x\nmark o'rta")
+  expect design.header.tile == :square and design.header.corners == ["A", "Б"]
+  expect design.body.map(statement => statement.site.line) == [3, 5]
+  line = Call { name: "line", arguments: [:name("A"), :name("Б")] }
+  expect design.body[0].command == :assign(["o'rta"], :call(line))
+  expect design.body[1].command == :mark([:name("o'rta")])
+}
+
+test "a name may begin with a keyword" { expect complaint("tile square A\nmarkaz = A") is none }
+
+test "a slip is reported with its line" {
+  expect complaint("")
+    == "f:1: expected a first line such as `tile square A, B, C, D`, but found the end of the file"
+  expect complaint("tile oval A") == "f:1: expected `square` or `hexagon`, but found `oval`"
+  expect complaint("tile square A\nX = line(A, A\n")
+    == "f:2: expected `)`, but found the end of the file"
+  expect complaint("tile square A\nX = 3") == "f:2: expected a name, but found `3`"
+  expect complaint("tile square A\nX = mark") == "f:2: expected a name, but found `mark`"
+  expect complaint("tile square A\n\nX : A") == "f:3: expected `=`, but found `:`"
+  expect complaint("tile square A\nX = " + "f(".repeat(5000)) == "f:2: this is nested too deeply"
+}

@@ -1,0 +1,23 @@
+// A construction as the designer wrote it.
+import ./tile { Tile }
+
+pub data Site { file: Text, line: Int }
+
+pub data Statement { site: Site, command: Command }
+
+pub type Command = assign(names: List<Text>, value: Expression) | mark(List<Expression>)
+
+pub type Expression = name(Text) | call(Call)
+
+pub data Call { name: Text, arguments: List<Expression> }
+
+pub data TileLine { site: Site, tile: Tile, corners: List<Text> }
+
+pub data Design { header: TileLine, body: List<Statement> }
+
+// Something that the designer has to mend.
+pub data Mistake { site: Site, message: Text }
+
+pub fn Site.text(self) -> Text { "{@file}:{@line}" }
+
+pub fn Mistake.text(self) -> Text { "{@site.text()}: {@message}" }
