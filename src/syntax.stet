@@ -21,3 +21,10 @@ pub data Mistake { site: Site, message: Text }
 pub fn Site.text(self) -> Text { "{@file}:{@line}" }
 
 pub fn Mistake.text(self) -> Text { "{@site.text()}: {@message}" }
+
+pub fn Expression.brief(self) -> Text {
+  match self {
+    :name(name) => name
+    :call(call) => "{call.name}(...)"
+  }
+}

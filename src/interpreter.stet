@@ -1,0 +1,94 @@
+// Carries out a design's statements.
+part expressions
+
+import ./choice { BadCrossing, Choice }
+import ./figure { Figure, SamePoint }
+import ./real { TooClose }
+import ./step { Id, Segment }
+import ./syntax { Call, Command, Design, Expression, Mistake, Site, Statement }
+import ./trim { Mark }
+
+// The names that a statement can use, in the order that they were given.
+pub type Scope = Map<Text, Id>
+
+pub data Construction { figure: Figure, trimmed: List<Segment>, names: Scope }
+
+type Run { figure: Figure, marks: List<Mark> = [] }
+
+// A mistake that doesn't know its line yet.
+data Problem { message: Text }
+
+pub fn construct(design: Design) -> Construction {
+  at_site(design.header.site, () => {
+    var run = Run { figure: Figure(design.header.tile) }, names: Scope = Map()
+    bind(edit names, design.header.corners, run.figure.corners)
+    run.execute_all(design.body, edit names)
+
+    var trimmed = List<Segment>()
+    for mark in run.marks {
+      if trim.trim(edit run.figure, mark) is some(segment) { trimmed.push(segment) }
+    }
+
+    Construction { figure: run.figure, trimmed, names }
+  })
+}
+
+// Words each failure for the designer, and says where it happened.
+fn at_site<T>(
+  site: Site,
+  work: fn() -> T fails Mistake | Problem | BadCrossing | SamePoint | TooClose,
+) -> T {
+  work() catch failure {
+    message: Text = match failure {
+      Mistake(mistake) => fail mistake
+      Problem(problem) => problem.message
+      BadCrossing(crossing) => crossing.message
+      SamePoint(_) => "two different points are needed, but these coincide"
+      TooClose(_) => "two shapes are so close that it's unclear whether they meet"
+    }
+
+    fail Mistake { site, message }
+  }
+}
+
+fn Run.execute_all(edit self, body: [Statement], edit scope: Scope) {
+  for statement in body {
+    at_site(statement.site, () => @execute(statement.command, edit scope))
+  }
+}
+
+fn Run.execute(edit self, command: Command, edit scope: Scope) {
+  match command {
+    :assign(names, value) => bind(edit scope, names, @values(value, scope))
+    :mark(parts) => @mark(parts, scope)
+  }
+}
+
+fn bind(edit scope: Scope, names: [Text], values: [Id]) {
+  if names.size != values.size {
+    fail Problem {
+      message: "expected {values.size.with_noun("name", "names")}, but found {names.size}",
+    }
+  }
+
+  for at, name in names {
+    if scope.has(name) {
+      fail Problem { message: "the name `{name}` is already taken" }
+    }
+
+    scope[name] = values[at]
+  }
+}
+
+fn Run.mark(edit self, parts: [Expression], scope: Scope) {
+  if parts is [whole] {
+    line = @value_of_kind(whole, [:line], scope)
+    return @marks.push(:line(line))
+  }
+
+  points = @points(parts, scope)
+  for at in 1..points.size {
+    if @figure.coincide(points[at - 1], points[at]) { fail SamePoint {} }
+    @marks.push(:segment(Segment { from: points[at - 1], to: points[at] }))
+  }
+}
