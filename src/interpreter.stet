@@ -44,7 +44,7 @@ fn at_site<T>(
       Problem(problem) => problem.message
       BadCrossing(crossing) => crossing.message
       SamePoint(_) => "two different points are needed, but these coincide"
-      TooClose(_) => "two shapes are so close that it's unclear whether they meet"
+      TooClose(too_close) => too_close.text()
     }
 
     fail Mistake { site, message }

@@ -35,7 +35,7 @@ pub fn needed_steps(steps: [Step], segments: [Segment]) -> List<Step> {
   kept.reversed()
 }
 
-fn ends_of(segments: [Segment]) -> Set<Id> {
+pub fn ends_of(segments: [Segment]) -> Set<Id> {
   claim every segment in segments { result.has(segment.from) and result.has(segment.to) }
   claim every id in result { is_used(id, [], segments) }
 

@@ -17,6 +17,8 @@ pub type Sign = negative | zero | positive
 // A number is too large to be rounding error, and too small to be sure that it isn't.
 pub data TooClose {}
 
+pub fn TooClose.text(self) -> Text { "two positions are too close to tell whether they coincide" }
+
 pub fn Real.new(whole: Int) -> Real { Real { scaled: Integer.from_int(whole).shl(fraction_bits) } }
 
 pub fn Real.ratio(numerator: Int, denominator: Int) -> Real {

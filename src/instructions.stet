@@ -1,0 +1,121 @@
+// Writes a plan out for the apprentice.
+import ./atlas { Shape }
+import ./figure { Figure }
+import ./geometry { Point }
+import ./interpreter { Scope }
+import ./plan { Plan }
+import ./scale { Side, length_text, point_text }
+import ./step { Id, Step }
+import ./prune
+
+type Sheet { figure: read Figure, labels: Map<Id, Text>, side: Side }
+
+pub fn write(figure: Figure, plan: Plan, names: Scope, side: Side) -> Text {
+  sheet = Sheet { figure, labels: labels_for(figure, plan, names), side }
+  heading = """
+    A {figure.tile.name} tile with sides of {side.text().without_trailing_zeros()}
+    Trace it on a larger sheet, with an edge at the bottom.
+    Coordinates are (right, up) from its bottom left corner.
+
+    """
+  heading
+    + section("Points", sheet.point_lines(plan))
+    + section("Segments", sheet.segment_lines(plan))
+    + section("Steps", numbered(sheet.step_lines(plan)))
+}
+
+fn section(title: Str, lines: [Text]) -> Text {
+  "\n{title} ({lines.size})\n" + lines.map(line => "  {line}\n").join("")
+}
+
+fn numbered(lines: [Text]) -> List<Text> {
+  width = "{lines.size}".size
+  List.filled_by(lines.size, at => "{at + 1}".pad_start(width) + ". {lines[at]}")
+}
+
+// A shape keeps the first name that the designer gave it. The rest are numbered as they're drawn.
+fn labels_for(figure: Figure, plan: Plan, names: Scope) -> Map<Id, Text> {
+  var labels = Map<Id, Text>(), last_numbers = Map<Text, Int>()
+  for name, id in names { _ = labels.get_or_insert(figure.atlas.originals[id], name) }
+
+  for step in plan.steps {
+    if labels.has(step.makes) { continue }
+    letter = label_letter(figure.shape(step.makes))
+    edit number = last_numbers.get_or_insert(letter, 0)
+    number += 1
+    while names.has("{letter}{number}") { number += 1 }
+    labels[step.makes] = "{letter}{number}"
+  }
+
+  labels
+}
+
+fn label_letter(shape: Shape) -> Text {
+  match shape {
+    :point(_) => "P"
+    :curve(:line(_)) => "L"
+    :curve(:circle(_)) => "C"
+  }
+}
+
+fn Sheet.point_lines(self, plan: Plan) -> List<Text> {
+  ends = prune.ends_of(plan.segments)
+  painted = plan.steps.filter(step => ends.has(step.makes))
+  painted.map(step => "{@labels[step.makes]} {@position(step.makes)}")
+}
+
+fn Sheet.segment_lines(self, plan: Plan) -> List<Text> {
+  plan.segments.map(segment => {
+    length = @figure.point(segment.from).distance_to(@figure.point(segment.to))
+    "{@labels[segment.from]} to {@labels[segment.to]}, length {length_text(length, @side)}"
+  })
+}
+
+fn Sheet.step_lines(self, plan: Plan) -> List<Text> {
+  plan.steps.map(step => @sentence(step))
+    + plan.segments.map(segment => "Paint from {@labels[segment.from]} to {@labels[segment.to]}.")
+}
+
+fn Sheet.sentence(self, step: Step) -> Text {
+  label = @labels[step.makes]
+  match step.action {
+    :corner(number) => {
+      place = @figure.tile.corners()[number].place
+      "Mark {label} at the tile's {place} corner: {@position(step.makes)}."
+    }
+    :line(from, to) => "Draw line {label} through {@labels[from]} and {@labels[to]}."
+    :circle(center, from, to) =>
+      "Draw circle {label} around {@labels[center]}, {@radius(center, from, to)}."
+    :crossing(first, second) => {
+      which = @which_crossing(step.makes, first, second)
+      "Mark {label} at the {which} of {@labels[first]} and {@labels[second]}: {@position(step.makes)}."
+    }
+  }
+}
+
+fn Sheet.radius(self, center: Id, from: Id, to: Id) -> Text {
+  if center == from { return "through {@labels[to]}" }
+  if center == to { return "through {@labels[from]}" }
+  "with the compass opened from {@labels[from]} to {@labels[to]}"
+}
+
+// The designer's choice may name a point that the plan leaves out, so this goes by direction.
+fn Sheet.which_crossing(self, id: Id, first: Id, second: Id) -> Text {
+  if @figure.curve(first) is :line(_) and @figure.curve(second) is :line(_) { return "crossing" }
+
+  point = @figure.point(id)
+  crossings = geometry.crossings(@figure.curve(first), @figure.curve(second))
+  other =
+    crossings.first_where(crossing => not crossing.coincides(point)) else return "touching point"
+  "{main_direction(point.minus(other))} crossing"
+}
+
+fn main_direction(offset: Point) -> Text {
+  if offset.x.abs().exceeds(offset.y.abs()) {
+    if offset.x.sign() is :positive { "right" } else { "left" }
+  } else {
+    if offset.y.sign() is :positive { "upper" } else { "lower" }
+  }
+}
+
+fn Sheet.position(self, id: Id) -> Text { point_text(@figure.point(id), @side) }
