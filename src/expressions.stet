@@ -13,9 +13,21 @@ fn Run.values(edit self, expression: Expression, scope: Scope) -> List<Id> {
 }
 
 fn Run.call(edit self, call: Call, scope: Scope) -> List<Id> {
-  tool = Tool.from_name(call.name)
-    else fail Problem { message: "there's no procedure named `{call.name}`" }
-  [@use_tool(tool, call.arguments, scope)]
+  max_depth 1000
+
+  match Tool.from_name(call.name) {
+    some(tool) => [@use_tool(tool, call.arguments, scope)]
+    none => @call_procedure(call, scope)
+  }
+}
+
+fn Run.value(edit self, expression: Expression, scope: Scope) -> Id {
+  values = @values(expression, scope)
+  [value] = values else fail Problem {
+    message: "expected one result, but `{expression.brief()}` has {values.size}",
+  }
+
+  value
 }
 
 table Tool | usage: Str {
@@ -66,7 +78,7 @@ fn Run.points(edit self, expressions: [Expression], scope: Scope) -> List<Id> {
 }
 
 fn Run.value_of_kind(edit self, expression: Expression, wanted: [Kind], scope: Scope) -> Id {
-  id = @values(expression, scope)[0]
+  id = @value(expression, scope)
   kind: Kind = match @figure.shape(id) {
     :point(_) => :point
     :curve(:line(_)) => :line

@@ -1,11 +1,11 @@
 // Carries out a design's statements.
-part expressions
+part expressions, procedures
 
 import ./choice { BadCrossing, Choice }
 import ./figure { Figure, SamePoint }
 import ./real { TooClose }
 import ./step { Id, Segment }
-import ./syntax { Call, Command, Design, Expression, Mistake, Site, Statement }
+import ./syntax { Call, Command, Design, Expression, Mistake, Procedure, Site, Statement }
 import ./trim { Mark }
 
 // The names that a statement can use, in the order that they were given.
@@ -13,14 +13,20 @@ pub type Scope = Map<Text, Id>
 
 pub data Construction { figure: Figure, trimmed: List<Segment>, names: Scope }
 
-type Run { figure: Figure, marks: List<Mark> = [] }
+type Run {
+  figure: Figure,
+  marks: List<Mark> = [],
+  procedures: Map<Text, Frozen<Procedure>>,
+  active_calls: List<Text> = [],
+}
 
 // A mistake that doesn't know its line yet.
 data Problem { message: Text }
 
 pub fn construct(design: Design) -> Construction {
   at_site(design.header.site, () => {
-    var run = Run { figure: Figure(design.header.tile) }, names: Scope = Map()
+    var run = Run { figure: Figure(design.header.tile), procedures: by_name(design.procedures) }
+    var names: Scope = Map()
     bind(edit names, design.header.corners, run.figure.corners)
     run.execute_all(design.body, edit names)
 
@@ -36,11 +42,13 @@ pub fn construct(design: Design) -> Construction {
 // Words each failure for the designer, and says where it happened.
 fn at_site<T>(
   site: Site,
-  work: fn() -> T fails Mistake | Problem | BadCrossing | SamePoint | TooClose,
+  work: fn() -> T fails Mistake | InCall | TooDeep | Problem | BadCrossing | SamePoint | TooClose,
 ) -> T {
   work() catch failure {
     message: Text = match failure {
       Mistake(mistake) => fail mistake
+      InCall(call) => fail Mistake { ..call.mistake, callers: call.mistake.callers + [site] }
+      TooDeep(_) => "calls are nested too deeply"
       Problem(problem) => problem.message
       BadCrossing(crossing) => crossing.message
       SamePoint(_) => "two different points are needed, but these coincide"
@@ -60,6 +68,7 @@ fn Run.execute_all(edit self, body: [Statement], edit scope: Scope) {
 fn Run.execute(edit self, command: Command, edit scope: Scope) {
   match command {
     :assign(names, value) => bind(edit scope, names, @values(value, scope))
+    :call(call) => _ = @call(call, scope)
     :mark(parts) => @mark(parts, scope)
   }
 }

@@ -78,3 +78,51 @@ test "one point gives no direction or length" {
   expect complaint("X = cross(line(A, B), line(A, C))\n{body}")
     == "f:3: two different points are needed, but these coincide"
 }
+
+const apexes = `
+  procedure apexes(P, Q) {
+    left = cross(circle(P, Q), circle(Q, P), left_of(P, Q))
+    return left, cross(circle(P, Q), circle(Q, P), other_than(left))
+  }
+
+  `
+
+test "a procedure can be used many times, from above or below its definition" {
+  body = `
+    X, Y = apexes(A, B)
+    spike(B, C)
+    procedure spike(P, Q) {
+      X, Y = apexes(P, Q)
+      mark P, X
+    }
+    mark A, X
+    `
+  expect painted(apexes + body) == ["100,0 13,50", "0,0 50,87"]
+}
+
+test "a procedure sees only its parameters, and keeps its own names" {
+  expect complaint(`procedure f(P) { mark P, B }` + "\nf(A)")
+    == "f:2: `B` hasn't been constructed here\n  called from f:3"
+  expect complaint(apexes + "apexes(A, B) mark A, left")
+    == "f:6: `left` hasn't been constructed here"
+}
+
+test "a mistake in a procedure lists the calls that led to it" {
+  expect complaint(apexes + `procedure f(P) { return apexes(P, P) }` + "\nf(A)")
+    == "f:3: two different points are needed, but these coincide\n  called from f:6\n  called from f:7"
+}
+
+test "a procedure that's misused is refused" {
+  expect complaint(apexes + "apexes(A)") == "f:6: `apexes` takes 2 arguments, but was given 1"
+  expect complaint(apexes + "mark A, apexes(A, B)")
+    == "f:6: expected one result, but `apexes(...)` has 2"
+  expect complaint(apexes + apexes) == "f:6: `apexes` is already defined at f:2"
+  expect complaint(`procedure line(P) {}`) == "f:2: `line` is built in"
+  expect complaint(`procedure f(P) { f(P) }` + "\nf(A)")
+    == "f:2: `f` calls itself, which would never end\n  called from f:3"
+}
+
+test "a very long chain of calls is refused" {
+  chain = List.filled_by(1100, at => "procedure f{at}(P) \{ f{at + 1}(P) }\n").join("")
+  expect on_square(chain + "f0(A)") fails Mistake { message: "calls are nested too deeply", .. }
+}

@@ -1,24 +1,20 @@
 // Reads a construction. README.md describes the language.
 import scan
 import unicode
-import ./syntax { Call, Command, Design, Expression, Mistake, Site, Statement, TileLine }
+import ./syntax {
+  Call, Command, Design, Expression, Mistake, Procedure, Return, Site, Statement, TileLine,
+}
 import ./tile { Tile }
 
-const keywords: List<Text> = ["tile", "mark"]
+const keywords: List<Text> = ["tile", "mark", "procedure", "return"]
+
+const too_deep = "this is nested too deeply"
 
 type Parser { file: Str, input: scan.Scanner, lines: scan.LineIndex }
 
 pub fn parse_design(file: Str, text: Str) -> Design {
   var parser = Parser(file, text)
-  header = parser.tile_line()
-  var body = List<Statement>()
-  while not parser.is_done() {
-    body.push(parser.statement() catch TooDeep(_) {
-      fail parser.mistake("this is nested too deeply")
-    })
-  }
-
-  Design { header, body }
+  parser.design() catch TooDeep(_) { fail parser.mistake(too_deep) }
 }
 
 fn Parser.new(file: Str, text: Str) -> Parser {
@@ -28,6 +24,19 @@ fn Parser.new(file: Str, text: Str) -> Parser {
     input: scan.new(content, scan.Comments { line: "#" }),
     lines: scan.LineIndex(content),
   }
+}
+
+fn Parser.design(edit self) -> Design {
+  var design = Design { header: @tile_line(), procedures: [], body: [] }
+  while not @is_done() {
+    if @next_word() == "procedure" {
+      design.procedures.push(@procedure())
+    } else {
+      design.body.push(@statement())
+    }
+  }
+
+  design
 }
 
 fn Parser.tile_line(edit self) -> TileLine {
@@ -41,6 +50,31 @@ fn Parser.tile_line(edit self) -> TileLine {
   TileLine { site, tile, corners: @names() }
 }
 
+fn Parser.procedure(edit self) -> Procedure {
+  site = @site()
+  @expect_word("procedure")
+  name = @name()
+  @expect_symbol("(")
+  parameters = @names()
+  @expect_symbol(")")
+  @expect_symbol("\{")
+  body = @statements()
+  ending = @ending()
+  @expect_symbol("}")
+  Procedure { site, name, parameters, body, ending }
+}
+
+fn Parser.ending(edit self) -> Return? {
+  site = @site()
+  if @eat_word("return") { Return { site, results: @expressions() } } else { none }
+}
+
+fn Parser.statements(edit self) -> List<Statement> {
+  var body = List<Statement>()
+  while @next_word() is not ("" | "return") { body.push(@statement()) }
+  body
+}
+
 fn Parser.statement(edit self) -> Statement {
   site = @site()
   Statement { site, command: @command() }
@@ -50,6 +84,7 @@ fn Parser.command(edit self) -> Command {
   if @eat_word("mark") { return :mark(@expressions()) }
 
   names = @names()
+  if names is [name] and @input.eat_token("(") { return :call(@rest_of_call(name)) }
   @expect_symbol("=")
   :assign(names, @expression())
 }

@@ -5,7 +5,10 @@ pub data Site { file: Text, line: Int }
 
 pub data Statement { site: Site, command: Command }
 
-pub type Command = assign(names: List<Text>, value: Expression) | mark(List<Expression>)
+pub type Command =
+  | assign(names: List<Text>, value: Expression)
+  | call(Call)
+  | mark(List<Expression>)
 
 pub type Expression = name(Text) | call(Call)
 
@@ -13,14 +16,27 @@ pub data Call { name: Text, arguments: List<Expression> }
 
 pub data TileLine { site: Site, tile: Tile, corners: List<Text> }
 
-pub data Design { header: TileLine, body: List<Statement> }
+pub data Procedure {
+  site: Site,
+  name: Text,
+  parameters: List<Text>,
+  body: List<Statement>,
+  ending: Return?,
+}
+
+pub data Return { site: Site, results: List<Expression> }
+
+pub data Design { header: TileLine, procedures: List<Procedure>, body: List<Statement> }
 
 // Something that the designer has to mend.
-pub data Mistake { site: Site, message: Text }
+pub data Mistake { site: Site, message: Text, callers: List<Site> = [] }
 
 pub fn Site.text(self) -> Text { "{@file}:{@line}" }
 
-pub fn Mistake.text(self) -> Text { "{@site.text()}: {@message}" }
+pub fn Mistake.text(self) -> Text {
+  calls = @callers.map(caller => "\n  called from {caller.text()}").join("")
+  "{@site.text()}: {@message}{calls}"
+}
 
 pub fn Expression.brief(self) -> Text {
   match self {
