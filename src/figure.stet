@@ -79,9 +79,10 @@ pub fn Figure.curve(self, id: Id) -> read Curve {
   curve
 }
 
-// Returns the points that a line was drawn through, or none if `id` isn't a line.
-pub fn Figure.line_points(self, id: Id) -> Segment? {
-  if @steps[id].action is :line(from, to) { Segment { from, to } } else { none }
+// Returns the points that a line was drawn through.
+pub fn Figure.line_points(self, id: Id) -> Segment {
+  :line(from, to) = @steps[id].action else panic("callers know which ids are lines")
+  Segment { from, to }
 }
 
 // The tile is to the left of each edge.

@@ -5,6 +5,7 @@ import ./choice { BadCrossing, Choice }
 import ./figure { Figure, SamePoint }
 import ./real { TooClose }
 import ./step { Id, Segment }
+import ./symmetry { Motif }
 import ./syntax { Call, Command, Design, Expression, Mistake, Procedure, Site, Statement }
 import ./trim { Mark }
 
@@ -48,7 +49,7 @@ fn at_site<T>(
     message: Text = match failure {
       Mistake(mistake) => fail mistake
       InCall(call) => fail Mistake { ..call.mistake, callers: call.mistake.callers + [site] }
-      TooDeep(_) => "calls are nested too deeply"
+      TooDeep(_) => "this is nested too deeply"
       Problem(problem) => problem.message
       BadCrossing(crossing) => crossing.message
       SamePoint(_) => "two different points are needed, but these coincide"
@@ -70,6 +71,7 @@ fn Run.execute(edit self, command: Command, edit scope: Scope) {
     :assign(names, value) => bind(edit scope, names, @values(value, scope))
     :call(call) => _ = @call(call, scope)
     :mark(parts) => @mark(parts, scope)
+    :reflect(mirror, body) => @reflect(mirror, body, edit scope)
   }
 }
 
@@ -100,4 +102,25 @@ fn Run.mark(edit self, parts: [Expression], scope: Scope) {
     if @figure.coincide(points[at - 1], points[at]) { fail SamePoint {} }
     @marks.push(:segment(Segment { from: points[at - 1], to: points[at] }))
   }
+}
+
+fn Run.reflect(edit self, mirror: Expression, body: [Statement], edit scope: Scope) {
+  line = @value_of_kind(mirror, [:line], scope)
+  ends = @figure.line_points(line)
+  motif = @motif(body, edit scope)
+  @marks.append(symmetry.reflect(edit @figure, motif, ends))
+}
+
+// Runs a symmetry's block, once. The names that it gives end with it.
+fn Run.motif(edit self, body: [Statement], edit scope: Scope) -> Motif {
+  max_depth 1000
+
+  (first_step, first_mark) = (@figure.steps.size, @marks.size)
+  @execute_all(body, edit scope)
+  for statement in body {
+    :assign(names, _) = statement.command else continue
+    for name in names { _ = scope.swap_remove(name) }
+  }
+
+  Motif { marks: @marks.split_off(first_mark), first_step }
 }

@@ -124,5 +124,21 @@ test "a procedure that's misused is refused" {
 
 test "a very long chain of calls is refused" {
   chain = List.filled_by(1100, at => "procedure f{at}(P) \{ f{at + 1}(P) }\n").join("")
-  expect on_square(chain + "f0(A)") fails Mistake { message: "calls are nested too deeply", .. }
+  expect on_square(chain + "f0(A)") fails Mistake { message: "this is nested too deeply", .. }
+}
+
+test "a reflected mark is trimmed after it's copied" {
+  below = "X = cross(circle(A, B), circle(B, A), farthest(D))\n"
+  expect painted(below + `reflect across line(A, B) { mark A, X }`) == ["0,0 50,87"]
+  expect painted(`reflect across line(A, C) { mark line(A, B) }`) == ["0,0 100,0", "0,0 0,100"]
+}
+
+test "a block copies only its own marks, and keeps its own names" {
+  expect painted(`mark A, B  reflect across line(A, C) { X = B }  X = C  mark B, X`)
+    == ["0,0 100,0", "100,0 100,100"]
+}
+
+test "nested reflections don't multiply their marks" {
+  expect painted(`reflect across line(A, C) {`.repeat(100) + "mark A, B" + "}".repeat(100)).size
+    == 2
 }

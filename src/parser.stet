@@ -6,7 +6,7 @@ import ./syntax {
 }
 import ./tile { Tile }
 
-const keywords: List<Text> = ["tile", "mark", "procedure", "return"]
+const keywords: List<Text> = ["tile", "mark", "procedure", "return", "reflect"]
 
 const too_deep = "this is nested too deeply"
 
@@ -82,11 +82,26 @@ fn Parser.statement(edit self) -> Statement {
 
 fn Parser.command(edit self) -> Command {
   if @eat_word("mark") { return :mark(@expressions()) }
+  if @eat_word("reflect") { return :reflect(@expression_after("across"), @block()) }
 
   names = @names()
   if names is [name] and @input.eat_token("(") { return :call(@rest_of_call(name)) }
   @expect_symbol("=")
   :assign(names, @expression())
+}
+
+fn Parser.block(edit self) -> List<Statement> {
+  max_depth 1000
+
+  @expect_symbol("\{")
+  body = @statements()
+  @expect_symbol("}")
+  body
+}
+
+fn Parser.expression_after(edit self, word: Str) -> Expression {
+  @expect_word(word)
+  @expression()
 }
 
 fn Parser.expressions(edit self) -> List<Expression> {

@@ -9,6 +9,7 @@ pub type Command =
   | assign(names: List<Text>, value: Expression)
   | call(Call)
   | mark(List<Expression>)
+  | reflect(mirror: Expression, body: List<Statement>)
 
 pub type Expression = name(Text) | call(Call)
 

@@ -53,7 +53,7 @@ fn stops(figure: Figure, mark: Mark) -> (Stop, Stop)? {
 fn Mark.geometry(self, figure: Figure) -> Line {
   Segment { from, to } = match self {
     :segment(segment) => segment
-    :line(line) => figure.line_points(line) else panic("only lines are marked whole")
+    :line(line) => figure.line_points(line)
   }
 
   figure.line_through(from, to)

@@ -1,0 +1,55 @@
+// Turns and reflections, and how a compass carries one out.
+import ./atlas { Shape }
+import ./figure { Figure }
+import ./geometry { Circle, Line, Point }
+import ./real { TooClose }
+import ./step { Id }
+
+// Leaves `pivot` where it is, and takes `from` to `to`.
+pub type Motion { pivot: Id, from: Id, to: Id, before: Line, after: Line, is_mirrored: Bool }
+
+pub fn Motion.reflection(figure: Figure, pivot: Id, other: Id) -> Motion {
+  mirror = figure.line_through(pivot, other)
+  Motion { pivot, from: other, to: other, before: mirror, after: mirror, is_mirrored: true }
+}
+
+fn Motion.moved(self, point: Point) -> Point {
+  leftward = @before.leftward(point)
+  @after.point_at(@before.along(point), if @is_mirrored { leftward.negated() } else { leftward })
+}
+
+// Returns the image of a shape, if that has been constructed already.
+pub fn Motion.find_image(self, figure: Figure, id: Id) -> Id? {
+  image: Shape = match figure.shape(id) {
+    :point(point) => :point(@moved(point))
+    :curve(:line(line)) =>
+      :curve(:line(Line.through(@moved(line.origin), @moved(line.origin.plus(line.direction)))))
+    :curve(:circle(circle)) => :curve(:circle(Circle { ..circle, center: @moved(circle.center) }))
+  }
+
+  figure.atlas.find(image)
+}
+
+// Constructs a point's image from its distances to `pivot` and `from`. It can't be either of those.
+pub fn Motion.carry(self, edit figure: Figure, point: Id) -> Id {
+  orbit = figure.draw_circle(@pivot, @pivot, point)
+
+  // With the three points in a row, two circles would only touch, which is hard to mark by hand.
+  across = if @before.has(figure.point(point)) {
+    figure.draw_line(@pivot, @to)
+  } else {
+    figure.draw_circle(@to, @from, point)
+  }
+
+  @cross_at_image(edit figure, orbit, across, point)
+}
+
+// Constructs a point's image from two curves that pass through it.
+pub fn Motion.cross_at_image(self, edit figure: Figure, first: Id, second: Id, point: Id) -> Id {
+  target = @moved(figure.point(point))
+  image = figure.cross(first, second, :nearest(target))
+
+  // They differ if the construction has magnified its rounding errors beyond use.
+  if not figure.point(image).coincides(target) { fail TooClose {} }
+  image
+}

@@ -1,0 +1,53 @@
+import ./geometry { Point }
+import ./lattice { Spot, construct }
+import ./real { Real }
+
+fn mirrored(spot: Spot, from: Spot, to: Spot) -> Point {
+  (dx, dy) = (to.x - from.x, to.y - from.y)
+  span = dx * dx + dy * dy
+  area = dx * (spot.y - from.y) - dy * (spot.x - from.x)
+  Point {
+    x: Real.ratio(spot.x * span + 2 * area * dy, 2 * span),
+    y: Real.ratio(spot.y * span - 2 * area * dx, 2 * span),
+  }
+}
+
+// Marks a segment whose ends are constructed inside the block, or before it.
+fn motif_of(edit figure: Figure, from: Spot, to: Spot, is_in_block: Bool) -> Motif {
+  size_before = figure.steps.size
+  segment = Segment { from: construct(edit figure, from), to: construct(edit figure, to) }
+  Motif {
+    marks: [:segment(segment)],
+    first_step: if is_in_block { size_before } else { figure.steps.size },
+  }
+}
+
+fn Mark.joins(self, figure: Figure, from: Point, to: Point) -> Bool {
+  self is :segment(segment)
+    and figure.point(segment.from).coincides(from)
+    and figure.point(segment.to).coincides(to)
+}
+
+test "a reflection lands where algebra puts it" (
+  from: Spot,
+  to: Spot,
+  a: Spot,
+  b: Spot,
+  is_in_block: Bool,
+) {
+  if from == to or a == b { return }
+  var figure = Figure(:square)
+  mirror = Segment { from: construct(edit figure, a), to: construct(edit figure, b) }
+  motif = motif_of(edit figure, from, to, is_in_block)
+  marks = reflect(edit figure, motif, mirror)
+  expect marks[0] == motif.marks[0] and marks.size <= 2
+  expect marks[marks.size - 1].joins(figure, mirrored(from, a, b), mirrored(to, a, b))
+}
+
+test "an image that's already there costs no steps" {
+  var figure = Figure(:square)
+  motif = Motif { marks: [:segment(Segment { from: 0, to: 1 })], first_step: 4 }
+  expect reflect(edit figure, motif, Segment { from: 0, to: 2 })[1]
+    == :segment(Segment { from: 0, to: 3 })
+  expect figure.steps.size == 4
+}
