@@ -56,6 +56,13 @@ pub fn Line.point_at(self, along: Real, leftward: Real) -> Point {
 // Returns the sine of the counterclockwise angle from this line to the other.
 pub fn Line.sine_to(self, other: Line) -> Real { other.direction.dot(@direction.turned_left()) }
 
+// Returns the angle between the two directions, from 0 to 180, with only an F64's precision.
+pub fn Line.degrees_to(self, other: Line) -> F64 {
+  sine = @sine_to(other).to_float() else panic("a sine is at most 1")
+  cosine = @direction.dot(other.direction).to_float() else panic("a cosine is at most 1")
+  sine.abs().atan2(cosine).to_degrees()
+}
+
 // Returns how far along this line the other one crosses it, or none if they're parallel.
 pub fn Line.meets_at(self, other: Line) -> Real? {
   sine = @sine_to(other)

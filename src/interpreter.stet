@@ -5,8 +5,8 @@ import ./choice { BadCrossing, Choice }
 import ./figure { Figure, SamePoint }
 import ./real { TooClose }
 import ./step { Id, Segment }
-import ./symmetry { Motif }
-import ./syntax { Call, Command, Design, Expression, Mistake, Procedure, Site, Statement }
+import ./symmetry { BadTurn, Motif, Repeat }
+import ./syntax { Around, Call, Command, Design, Expression, Mistake, Procedure, Site, Statement }
 import ./trim { Mark }
 
 // The names that a statement can use, in the order that they were given.
@@ -43,7 +43,7 @@ pub fn construct(design: Design) -> Construction {
 // Words each failure for the designer, and says where it happened.
 fn at_site<T>(
   site: Site,
-  work: fn() -> T fails Mistake | InCall | TooDeep | Problem | BadCrossing | SamePoint | TooClose,
+  work: fn() -> T fails Mistake | InCall | TooDeep | Problem | BadCrossing | BadTurn | SamePoint | TooClose,
 ) -> T {
   work() catch failure {
     message: Text = match failure {
@@ -52,6 +52,7 @@ fn at_site<T>(
       TooDeep(_) => "this is nested too deeply"
       Problem(problem) => problem.message
       BadCrossing(crossing) => crossing.message
+      BadTurn(turn) => turn.text()
       SamePoint(_) => "two different points are needed, but these coincide"
       TooClose(too_close) => too_close.text()
     }
@@ -71,6 +72,7 @@ fn Run.execute(edit self, command: Command, edit scope: Scope) {
     :assign(names, value) => bind(edit scope, names, @values(value, scope))
     :call(call) => _ = @call(call, scope)
     :mark(parts) => @mark(parts, scope)
+    :repeat(around, body) => @repeat(around, body, edit scope)
     :reflect(mirror, body) => @reflect(mirror, body, edit scope)
   }
 }
@@ -102,6 +104,18 @@ fn Run.mark(edit self, parts: [Expression], scope: Scope) {
     if @figure.coincide(points[at - 1], points[at]) { fail SamePoint {} }
     @marks.push(:segment(Segment { from: points[at - 1], to: points[at] }))
   }
+}
+
+fn Run.repeat(edit self, around: Around, body: [Statement], edit scope: Scope) {
+  repeat = Repeat {
+    count: around.count,
+    center: @value_of_kind(around.center, [:point], scope),
+    from: @value_of_kind(around.from, [:point], scope),
+    to: @value_of_kind(around.to, [:point], scope),
+  }
+
+  motif = @motif(body, edit scope)
+  @marks.append(symmetry.repeat(edit @figure, motif, repeat))
 }
 
 fn Run.reflect(edit self, mirror: Expression, body: [Statement], edit scope: Scope) {

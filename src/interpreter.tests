@@ -142,3 +142,51 @@ test "nested reflections don't multiply their marks" {
   expect painted(`reflect across line(A, C) {`.repeat(100) + "mark A, B" + "}".repeat(100)).size
     == 2
 }
+
+const center = "O = cross(line(A, C), line(B, D))\n"
+
+test "a repeat goes all the way around, in either direction" {
+  expect painted(center + `repeat 4 around O from A to D { mark O, A }`)
+    == ["50,50 0,0", "50,50 0,100", "50,50 100,100", "50,50 100,0"]
+  expect painted(center + `repeat 2 around O from A to C { mark A, B }`)
+    == ["0,0 100,0", "100,100 0,100"]
+}
+
+test "a repeat constructs the stops that the designer didn't" {
+  apex = "X = cross(circle(A, B), circle(B, A), farthest(D))\n"
+  expect painted(apex + `repeat 6 around A from B to X { mark A, B }`) == ["0,0 100,0", "0,0 50,87"]
+}
+
+test "a turn has to divide the circle into that many parts" {
+  count = each(3, 5, 8, Int.max_value())
+  expect complaint(center + "repeat {count} around O from A to B \{}")
+    == "f:3: the turn is about 90 degrees, which isn't exactly 1/{count} of a circle"
+}
+
+test "a repeat needs a real turn" {
+  expect complaint(`repeat 8 around A from B to C {}`) == "f:2: {BadTurn.unequal_arms.text()}"
+  expect complaint(`repeat 2 around A from A to A {}`)
+    == "f:2: two different points are needed, but these coincide"
+  expect complaint(`repeat 2 around A from B to B {}`)
+    == "f:2: the turn is about 0 degrees, which isn't exactly 1/2 of a circle"
+  expect complaint(`repeat 1 around A from B to B {}`)
+    == "f:2: expected a count of 2 or more, but found `1`"
+}
+
+// Constructs X on the top edge, by halving its distance from D again and again. It's all one line.
+fn close_to_d(halvings: Int) -> Text {
+  bisector = "line(cross(a, b, left_of(P, Q)), cross(a, b, right_of(P, Q)))"
+  "procedure half(P, Q) \{ a = circle(P, Q) b = circle(Q, P) return cross(line(P, Q), {bisector}) }"
+    + "X = {"half(D, ".repeat(halvings)}C{")".repeat(halvings)}\n"
+}
+
+test "a turn that's only very nearly right is refused" {
+  repeat = `repeat 4 around A from B to cross(line(A, X), circle(A, B), nearest(D)) {}`
+  expect complaint(close_to_d(40) + repeat)
+    == "f:3: the turn is about 90 degrees, which isn't exactly 1/4 of a circle"
+}
+
+test "points that are too close to tell apart stop the run" {
+  expect complaint(close_to_d(90) + "mark D, X") is none
+  expect complaint(close_to_d(110)) == "f:2: {TooClose {}.text()}\n  called from f:2"
+}

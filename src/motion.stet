@@ -13,6 +13,12 @@ pub fn Motion.reflection(figure: Figure, pivot: Id, other: Id) -> Motion {
   Motion { pivot, from: other, to: other, before: mirror, after: mirror, is_mirrored: true }
 }
 
+// `from` and `to` have to be equally far from the pivot.
+pub fn Motion.turn(figure: Figure, pivot: Id, from: Id, to: Id) -> Motion {
+  (before, after) = (figure.line_through(pivot, from), figure.line_through(pivot, to))
+  Motion { pivot, from, to, before, after, is_mirrored: false }
+}
+
 fn Motion.moved(self, point: Point) -> Point {
   leftward = @before.leftward(point)
   @after.point_at(@before.along(point), if @is_mirrored { leftward.negated() } else { leftward })

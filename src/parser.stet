@@ -1,12 +1,13 @@
 // Reads a construction. README.md describes the language.
 import scan
 import unicode
+import ./symmetry { Count }
 import ./syntax {
-  Call, Command, Design, Expression, Mistake, Procedure, Return, Site, Statement, TileLine,
+  Around, Call, Command, Design, Expression, Mistake, Procedure, Return, Site, Statement, TileLine,
 }
 import ./tile { Tile }
 
-const keywords: List<Text> = ["tile", "mark", "procedure", "return", "reflect"]
+const keywords: List<Text> = ["tile", "mark", "procedure", "return", "reflect", "repeat"]
 
 const too_deep = "this is nested too deeply"
 
@@ -82,12 +83,29 @@ fn Parser.statement(edit self) -> Statement {
 
 fn Parser.command(edit self) -> Command {
   if @eat_word("mark") { return :mark(@expressions()) }
+  if @eat_word("repeat") { return :repeat(@around(), @block()) }
   if @eat_word("reflect") { return :reflect(@expression_after("across"), @block()) }
 
   names = @names()
   if names is [name] and @input.eat_token("(") { return :call(@rest_of_call(name)) }
   @expect_symbol("=")
   :assign(names, @expression())
+}
+
+fn Parser.around(edit self) -> Around {
+  Around {
+    count: @count() else fail @expected("a count of 2 or more"),
+    center: @expression_after("around"),
+    from: @expression_after("from"),
+    to: @expression_after("to"),
+  }
+}
+
+fn Parser.count(edit self) -> Count? {
+  word = @next_word()
+  count = try Count.of(try word.to_int())
+  @expect_word(word)
+  count
 }
 
 fn Parser.block(edit self) -> List<Statement> {

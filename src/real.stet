@@ -70,3 +70,6 @@ pub fn Real.rounded(self) -> Integer {
   one = Integer.from_int(1)
   @scaled.add(one.shl(fraction_bits - 1)).add(one.shl(certain_bits)).shr(fraction_bits)
 }
+
+// Returns none if the number is too large for an F64.
+pub fn Real.to_float(self) -> F64? { @scaled.divide_to_float(Real(1).scaled) }

@@ -15,6 +15,48 @@ pub fn reflect(edit figure: Figure, motif: Motif, mirror: Segment) -> List<Mark>
   distinct_marks(figure, motif.marks + images)
 }
 
+// Not every angle can be constructed, so the designer constructs the first turn: `from` to `to`.
+pub data Repeat { count: Count, center: Id, from: Id, to: Id }
+pub type Count = Int where it >= 2
+
+pub type BadTurn = unequal_arms | does_not_close(count: Count, degrees: F64)
+
+pub fn BadTurn.text(self) -> Text {
+  match self {
+    :unequal_arms => "the points after `from` and `to` aren't equally far from the center"
+    :does_not_close(count, degrees) =>
+      "the turn is about {degrees.round_to(6)} degrees, which isn't exactly 1/{count} of a circle"
+  }
+}
+
+// Returns the motif's marks and their images all the way around the center.
+pub fn repeat(edit figure: Figure, motif: Motif, around: Repeat) -> List<Mark> {
+  var marks = copy motif.marks
+  for turn in around.turns(edit figure) { marks.append(motif.moved(edit figure, turn)) }
+  distinct_marks(figure, marks)
+}
+
+// Steps the compass around the circle, and returns the turn from the start to each other stop.
+fn Repeat.turns(self, edit figure: Figure) -> List<Motion> {
+  degrees = figure.line_through(@center, @from).degrees_to(figure.line_through(@center, @to))
+  center = figure.point(@center)
+  arm = center.distance_to(figure.point(@from))
+  if not center.distance_to(figure.point(@to)).equals(arm) { fail BadTurn.unequal_arms }
+
+  // This rough test rules out going around more than once. The one at the end is precise.
+  if not (degrees * F64(@count)).is_near(360, 1e-6) { fail BadTurn.does_not_close(@count, degrees) }
+
+  var turns = List<Motion>(), stop = @to
+  for _ in 1..@count {
+    turn = Motion.turn(figure, @center, @from, stop)
+    stop = turn.find_image(figure, @to) else turn.carry(edit figure, @to)
+    turns.push(turn)
+  }
+
+  if not figure.coincide(stop, @from) { fail BadTurn.does_not_close(@count, degrees) }
+  turns
+}
+
 // Without this, nested symmetries would multiply the same few marks.
 fn distinct_marks(figure: Figure, marks: [Mark]) -> List<Mark> {
   originals = figure.atlas.originals

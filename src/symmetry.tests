@@ -51,3 +51,22 @@ test "an image that's already there costs no steps" {
     == :segment(Segment { from: 0, to: 3 })
   expect figure.steps.size == 4
 }
+
+fn turned(spot: Spot, center: Spot, quarters: Int) -> Point {
+  var offset = (spot.x - center.x, spot.y - center.y)
+  for _ in 0..quarters { offset = (-offset.1, offset.0) }
+  Point { x: Real.ratio(center.x + offset.0, 2), y: Real.ratio(center.y + offset.1, 2) }
+}
+
+test "quarter turns land where algebra puts them" (from: Spot, to: Spot, is_in_block: Bool) {
+  if from == to { return }
+  var figure = Figure(:square)
+  middle = Spot { x: 1, y: 1 }
+  around = Repeat { count: 4, center: construct(edit figure, middle), from: 0, to: 1 }
+  motif = motif_of(edit figure, from, to, is_in_block)
+  marks = repeat(edit figure, motif, around)
+  expect marks.size == 4
+  for quarters, mark in marks {
+    expect mark.joins(figure, turned(from, middle, quarters), turned(to, middle, quarters))
+  }
+}

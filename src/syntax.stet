@@ -1,4 +1,5 @@
 // A construction as the designer wrote it.
+import ./symmetry { Count }
 import ./tile { Tile }
 
 pub data Site { file: Text, line: Int }
@@ -10,6 +11,9 @@ pub type Command =
   | call(Call)
   | mark(List<Expression>)
   | reflect(mirror: Expression, body: List<Statement>)
+  | repeat(around: Around, body: List<Statement>)
+
+pub data Around { count: Count, center: Expression, from: Expression, to: Expression }
 
 pub type Expression = name(Text) | call(Call)
 
