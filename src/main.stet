@@ -6,19 +6,31 @@ import ./parser
 import ./plan { Plan }
 import ./real { TooClose }
 import ./scale { Side }
-import ./syntax { Mistake }
+import ./syntax { Design, Mistake, Procedure }
 
 // Runs a compass-and-ruler construction, and lists the steps that draw its pattern on a tile.
 data Options {
   design: cli.File,
-  size: Side,  // the length of the tile's side, in any unit
+  size: Side,                 // the length of the tile's side, in any unit
+  libraries: List<cli.File>,  // a file of procedures that the design calls
 }
 
-Options is cli.Cli { design as "DESIGN", size as "-s --size LENGTH" }
+Options is cli.Cli {
+  design as "DESIGN", size as "-s --size LENGTH", libraries as "-u --use FILE"
+}
+
+fn read_design(options: Options) -> Design {
+  var shared = List<Procedure>()
+  for library in options.libraries {
+    shared.append(parser.parse_library(library.text(), io.read_text(library.path())))
+  }
+
+  design = parser.parse_design(options.design.text(), io.read_text(options.design.path()))
+  Design { ..design, procedures: shared + design.procedures }
+}
 
 fn run(options: Options) -> Text {
-  design = parser.parse_design(options.design.text(), io.read_text(options.design.path()))
-  Construction { figure, trimmed, names } = interpreter.construct(design)
+  Construction { figure, trimmed, names } = interpreter.construct(read_design(options))
   instructions.write(figure, Plan(figure, trimmed), names, options.size)
 }
 

@@ -68,3 +68,23 @@ test "a bad size or a missing file is refused" with scenarios {
     expect run_command("x -s 1") == CommandResult { exit_code: 2, stderr }
   })
 }
+
+test "libraries supply procedures, and their mistakes name their own file" with scenarios {
+  with_tool(() => {
+    write_file("inner", `procedure join(P, Q) { mark P, Q }`)
+    write_file("outer", `procedure vee(P, Q, R) { join(P, Q) join(Q, R) }`)
+    write_file("good", "tile square A, B, C, D\nvee(A, C, B)")
+    write_file("bad", "tile square A, B, C, D\nvee(A, C, C)")
+    expect run_command("good -s 1 --use outer --use inner").stdout.contains("Segments (2)")
+
+    stderr = """
+      girih: inner:1: two different points are needed, but these coincide
+        called from outer:1
+        called from bad:2
+
+      """
+    expect run_command("bad -s 1 -u outer -u inner") == CommandResult { exit_code: 1, stderr }
+    expect run_command("good -s 1 -u bad").stderr
+      == "girih: bad:1: expected `procedure`, but found `tile`\n"
+  })
+}

@@ -18,6 +18,11 @@ pub fn parse_design(file: Str, text: Str) -> Design {
   parser.design() catch TooDeep(_) { fail parser.mistake(too_deep) }
 }
 
+pub fn parse_library(file: Str, text: Str) -> List<Procedure> {
+  var parser = Parser(file, text)
+  parser.library() catch TooDeep(_) { fail parser.mistake(too_deep) }
+}
+
 fn Parser.new(file: Str, text: Str) -> Parser {
   content = text.trim_prefix("\u{feff}")  // Some editors begin a file with a byte-order mark.
   Parser {
@@ -38,6 +43,12 @@ fn Parser.design(edit self) -> Design {
   }
 
   design
+}
+
+fn Parser.library(edit self) -> List<Procedure> {
+  var procedures = List<Procedure>()
+  while not @is_done() { procedures.push(@procedure()) }
+  procedures
 }
 
 fn Parser.tile_line(edit self) -> TileLine {
