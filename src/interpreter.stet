@@ -5,7 +5,7 @@ import ./choice { BadCrossing, Choice }
 import ./figure { Figure, SamePoint }
 import ./real { TooClose }
 import ./step { Id, Segment }
-import ./symmetry { BadTurn, Motif, Repeat }
+import ./symmetry { BadTurn, Repeat }
 import ./syntax { Around, Call, Command, Design, Expression, Mistake, Procedure, Site, Statement }
 import ./trim { Mark }
 
@@ -125,16 +125,16 @@ fn Run.reflect(edit self, mirror: Expression, body: [Statement], edit scope: Sco
   @marks.append(symmetry.reflect(edit @figure, motif, ends))
 }
 
-// Runs a symmetry's block, once. The names that it gives end with it.
-fn Run.motif(edit self, body: [Statement], edit scope: Scope) -> Motif {
+// Runs a symmetry's block once, and hands over its marks. The names that it gives end with it.
+fn Run.motif(edit self, body: [Statement], edit scope: Scope) -> List<Mark> {
   max_depth 1000
 
-  (first_step, first_mark) = (@figure.steps.size, @marks.size)
+  first_mark = @marks.size
   @execute_all(body, edit scope)
   for statement in body {
     :assign(names, _) = statement.command else continue
     for name in names { _ = scope.swap_remove(name) }
   }
 
-  Motif { marks: @marks.split_off(first_mark), first_step }
+  @marks.split_off(first_mark)
 }

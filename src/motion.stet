@@ -3,7 +3,7 @@ import ./atlas { Shape }
 import ./figure { Figure }
 import ./geometry { Circle, Line, Point }
 import ./real { TooClose }
-import ./step { Id }
+import ./step { Id, Segment }
 
 // Leaves `pivot` where it is, and takes `from` to `to`.
 pub type Motion { pivot: Id, from: Id, to: Id, before: Line, after: Line, is_mirrored: Bool }
@@ -19,13 +19,39 @@ pub fn Motion.turn(figure: Figure, pivot: Id, from: Id, to: Id) -> Motion {
   Motion { pivot, from, to, before, after, is_mirrored: false }
 }
 
+// Constructs a point's image in at most three steps, however long the point itself took.
+pub fn Motion.point_image(self, edit figure: Figure, point: Id) -> Id {
+  if @find_image(figure, point) is some(image) { return image }
+
+  if figure.steps[point].action is :crossing(first, second)
+      and @find_image(figure, first) is some(first_image)
+      and @find_image(figure, second) is some(second_image) {
+    return @cross_at_image(edit figure, first_image, second_image, point)
+  }
+
+  @carry(edit figure, point)
+}
+
+pub fn Motion.segment_image(self, edit figure: Figure, segment: Segment) -> Segment {
+  Segment {
+    from: @point_image(edit figure, segment.from),
+    to: @point_image(edit figure, segment.to),
+  }
+}
+
+pub fn Motion.line_image(self, edit figure: Figure, line: Id) -> Id {
+  if @find_image(figure, line) is some(image) { return image }
+  through = @segment_image(edit figure, figure.line_points(line))
+  figure.draw_line(through.from, through.to)
+}
+
 fn Motion.moved(self, point: Point) -> Point {
   leftward = @before.leftward(point)
   @after.point_at(@before.along(point), if @is_mirrored { leftward.negated() } else { leftward })
 }
 
 // Returns the image of a shape, if that has been constructed already.
-pub fn Motion.find_image(self, figure: Figure, id: Id) -> Id? {
+fn Motion.find_image(self, figure: Figure, id: Id) -> Id? {
   image: Shape = match figure.shape(id) {
     :point(point) => :point(@moved(point))
     :curve(:line(line)) =>
@@ -37,7 +63,7 @@ pub fn Motion.find_image(self, figure: Figure, id: Id) -> Id? {
 }
 
 // Constructs a point's image from its distances to `pivot` and `from`. It can't be either of those.
-pub fn Motion.carry(self, edit figure: Figure, point: Id) -> Id {
+fn Motion.carry(self, edit figure: Figure, point: Id) -> Id {
   orbit = figure.draw_circle(@pivot, @pivot, point)
 
   // With the three points in a row, two circles would only touch, which is hard to mark by hand.
@@ -51,7 +77,7 @@ pub fn Motion.carry(self, edit figure: Figure, point: Id) -> Id {
 }
 
 // Constructs a point's image from two curves that pass through it.
-pub fn Motion.cross_at_image(self, edit figure: Figure, first: Id, second: Id, point: Id) -> Id {
+fn Motion.cross_at_image(self, edit figure: Figure, first: Id, second: Id, point: Id) -> Id {
   target = @moved(figure.point(point))
   image = figure.cross(first, second, :nearest(target))
 

@@ -12,14 +12,8 @@ fn mirrored(spot: Spot, from: Spot, to: Spot) -> Point {
   }
 }
 
-// Marks a segment whose ends are constructed inside the block, or before it.
-fn motif_of(edit figure: Figure, from: Spot, to: Spot, is_in_block: Bool) -> Motif {
-  size_before = figure.steps.size
-  segment = Segment { from: construct(edit figure, from), to: construct(edit figure, to) }
-  Motif {
-    marks: [:segment(segment)],
-    first_step: if is_in_block { size_before } else { figure.steps.size },
-  }
+fn motif_of(edit figure: Figure, from: Spot, to: Spot) -> List<Mark> {
+  [:segment(Segment { from: construct(edit figure, from), to: construct(edit figure, to) })]
 }
 
 fn Mark.joins(self, figure: Figure, from: Point, to: Point) -> Bool {
@@ -28,25 +22,21 @@ fn Mark.joins(self, figure: Figure, from: Point, to: Point) -> Bool {
     and figure.point(segment.to).coincides(to)
 }
 
-test "a reflection lands where algebra puts it" (
-  from: Spot,
-  to: Spot,
-  a: Spot,
-  b: Spot,
-  is_in_block: Bool,
-) {
+test "a reflection lands where algebra puts it" (from: Spot, to: Spot, a: Spot, b: Spot) {
   if from == to or a == b { return }
   var figure = Figure(:square)
   mirror = Segment { from: construct(edit figure, a), to: construct(edit figure, b) }
-  motif = motif_of(edit figure, from, to, is_in_block)
+  motif = motif_of(edit figure, from, to)
+  steps_before = figure.steps.size
   marks = reflect(edit figure, motif, mirror)
-  expect marks[0] == motif.marks[0] and marks.size <= 2
+  expect figure.steps.size <= steps_before + 6
+  expect marks[0] == motif[0] and marks.size <= 2
   expect marks[marks.size - 1].joins(figure, mirrored(from, a, b), mirrored(to, a, b))
 }
 
 test "an image that's already there costs no steps" {
   var figure = Figure(:square)
-  motif = Motif { marks: [:segment(Segment { from: 0, to: 1 })], first_step: 4 }
+  motif: List<Mark> = [:segment(Segment { from: 0, to: 1 })]
   expect reflect(edit figure, motif, Segment { from: 0, to: 2 })[1]
     == :segment(Segment { from: 0, to: 3 })
   expect figure.steps.size == 4
@@ -58,12 +48,12 @@ fn turned(spot: Spot, center: Spot, quarters: Int) -> Point {
   Point { x: Real.ratio(center.x + offset.0, 2), y: Real.ratio(center.y + offset.1, 2) }
 }
 
-test "quarter turns land where algebra puts them" (from: Spot, to: Spot, is_in_block: Bool) {
+test "quarter turns land where algebra puts them" (from: Spot, to: Spot) {
   if from == to { return }
   var figure = Figure(:square)
   middle = Spot { x: 1, y: 1 }
   around = Repeat { count: 4, center: construct(edit figure, middle), from: 0, to: 1 }
-  motif = motif_of(edit figure, from, to, is_in_block)
+  motif = motif_of(edit figure, from, to)
   marks = repeat(edit figure, motif, around)
   expect marks.size == 4
   for quarters, mark in marks {
