@@ -1,4 +1,4 @@
-# Two ten-pointed stars, the larger cut off by a square tile. It needs basics.girih.
+# A ten-pointed star, whose lines run on to the edges of a square tile. It needs basics.girih.
 tile square A, B, C, D
 
 O = cross(line(A, C), line(B, D))
@@ -13,9 +13,7 @@ N = cross(ring, circle(M, O, G), nearest(B))
 
 P = next_around(O, M, N)
 Q = next_around(O, N, P)
-R = next_around(O, P, Q)
 
 repeat 10 around O from M to N {
   mark line(M, Q)
-  mark M, R
 }

@@ -1,5 +1,6 @@
 import cli
 import io
+import ./drawing
 import ./instructions
 import ./interpreter { Construction }
 import ./parser
@@ -13,6 +14,7 @@ data Options {
   design: cli.File,
   size: Side,                 // the length of the tile's side, in any unit
   libraries: List<cli.File>,  // a file of procedures that the design calls
+  svg: Bool,                  // print a picture in place of the steps
 }
 
 Options is cli.Cli {
@@ -31,7 +33,9 @@ fn read_design(options: Options) -> Design {
 
 fn run(options: Options) -> Text {
   Construction { figure, trimmed, names } = interpreter.construct(read_design(options))
-  instructions.write(figure, Plan(figure, trimmed), names, options.size)
+  plan = Plan(figure, trimmed)
+  if options.svg { return drawing.svg(figure, plan, options.size) }
+  instructions.write(figure, plan, names, options.size)
 }
 
 fn stop(exit_code: u8, message: Str) -> u8 {

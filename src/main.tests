@@ -88,3 +88,14 @@ test "libraries supply procedures, and their mistakes name their own file" with 
       == "girih: bad:1: expected `procedure`, but found `tile`\n"
   })
 }
+
+test "a picture shows the tile, the guides and the pattern, right side up" with scenarios {
+  with_tool(() => {
+    picture = run_command("tent -s 150 --svg").stdout
+    expect picture.contains(`viewBox="-41.673 -191.673 233.345 233.345"`)
+    expect picture.contains(`points="0.000 0.000 150.000 0.000 150.000 -150.000 0.000 -150.000"`)
+    expect picture.contains(`<circle cx="150.000" cy="0.000" r="150.000"/>`)
+    expect picture.contains(`<path d="M 0.000 0.000 L 75.000 -129.904"/>`)
+    expect picture.count("<path") == 4 and picture.count("<circle") == 2
+  })
+}
