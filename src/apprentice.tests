@@ -1,0 +1,202 @@
+// Follows the printed instructions as an apprentice would, and checks the workshop's rules on the
+// way. It reads only the text, and has its own geometry.
+
+pub data Vec { x: F64, y: F64 }
+pub Vec is vector
+
+pub fn Vec.dot(self, other: Vec) -> F64 { @x * other.x + @y * other.y }
+pub fn Vec.left(self) -> Vec { Vec { x: -@y, y: @x } }
+pub fn Vec.length(self) -> F64 { @x.hypot(@y) }
+pub fn Vec.is_at(self, other: Vec) -> Bool { (self - other).length() < 1e-7 }
+
+pub data Stroke { from: Vec, to: Vec }
+
+pub fn Stroke.is_same(self, other: Stroke) -> Bool {
+  (@from.is_at(other.from) and @to.is_at(other.to))
+    or (@from.is_at(other.to) and @to.is_at(other.from))
+}
+
+// Walks around a tile whose side is 1.
+pub fn outline(sides: Int) -> List<Vec> {
+  var corners: List<Vec> = [Vec { x: 0, y: 0 }]
+  for at in 0..sides - 1 {
+    heading = (360 * F64(at) / F64(sides)).to_radians()
+    corners.push(corners[at] + Vec { x: heading.cos(), y: heading.sin() })
+  }
+
+  corners
+}
+
+type Drawn = point(Vec) | line(origin: Vec, direction: Vec) | circle(center: Vec, radius: F64)
+
+fn Drawn.is_same(self, other: Drawn) -> Bool {
+  match (self, other) {
+    (:point(a), :point(b)) => a.is_at(b)
+    (:line(_, _), :line(origin, direction)) => @has(origin) and @has(origin + direction)
+    (:circle(a, r), :circle(b, s)) => a.is_at(b) and r.is_near(s, 1e-7)
+    else => false
+  }
+}
+
+fn Drawn.has(self, point: Vec) -> Bool {
+  match self {
+    :point(_) => false
+    :line(origin, direction) => (point - origin).dot(direction.left()).abs() < 1e-7
+    :circle(center, radius) => (point - center).length().is_near(radius, 1e-7)
+  }
+}
+
+// Returns the middle of the chord that two curves share, and the way from there to one end.
+fn shared_chord(first: Drawn, second: Drawn) -> (Vec, Vec) {
+  match (first, second) {
+    (:line(a, u), :line(b, v)) => (a + u * ((b - a).dot(v.left()) / u.dot(v.left())), u * 0)
+    (:line(origin, direction), :circle(center, radius)) => {
+      middle = origin + direction * (center - origin).dot(direction)
+      (middle, direction * (radius * radius - (middle - center).dot(middle - center)).abs().sqrt())
+    }
+    (:circle(_, _), :line(_, _)) => shared_chord(second, first)
+    (:circle(a, r), :circle(b, s)) => {
+      middle = (a + b) / 2 + (b - a) * ((r * r - s * s) / (2 * (b - a).dot(b - a)))
+      shared_chord(:line(middle, (b - a).left() / (b - a).length()), first)
+    }
+    else => panic("a step crosses a point with something")
+  }
+}
+
+fn crossing(first: Drawn, second: Drawn, which: Str) -> Vec {
+  (middle, half) = shared_chord(first, second)
+  point = match which {
+    "crossing" | "touching" => middle
+    "upper" => middle + half * half.y.sign()
+    "lower" => middle - half * half.y.sign()
+    "right" => middle + half * half.x.sign()
+    "left" => middle - half * half.x.sign()
+    else => panic("an unknown kind of crossing")
+  }
+
+  // The word has to be plain to the eye.
+  if which is "upper" | "lower" { expect half.y.abs() > 0.7 * half.length() }
+  if which is "left" | "right" { expect half.x.abs() > 0.7 * half.length() }
+  expect first.has(point) and second.has(point)
+  point
+}
+
+type Paper {
+  is_square: Bool,
+  side: F64,
+  drawn: Map<Text, Drawn> = Map(),
+  used: Set<Text> = Set(),
+  painted: List<Stroke> = [],
+}
+
+fn Paper.find(edit self, label: Str) -> Drawn {
+  expect @drawn.has(label)
+  @used.add(label)
+  @drawn[label]
+}
+
+fn Paper.point(edit self, label: Str) -> Vec {
+  :point(point) = @find(label) else panic("a step uses a curve as a point")
+  point
+}
+
+fn Paper.corner(self, place: Str) -> Vec {
+  places: List<Str> = if @is_square {
+    ["bottom left", "bottom right", "top right", "top left"]
+  } else {
+    ["bottom left", "bottom right", "rightmost corner", "top right", "top left", "leftmost corner"]
+  }
+
+  outline(places.size)[places.find(place) else panic("an unknown corner")]
+}
+
+fn Paper.measure(self, length: F64, printed: Str) {
+  expect printed.to_float() is some(number) and (number - length * @side).abs() < 0.000501
+}
+
+fn Paper.construct(edit self, words: [Str]) -> Drawn {
+  match words {
+    ["Mark", _, "at", "the", "tile's", a, b, ..] => :point(@corner("{a} {b}"))
+    ["Mark", _, "at", "the", which, ..] => {
+      :point(crossing(@find(words[words.size - 5]), @find(words[words.size - 3]), which))
+    }
+    ["Draw", "line", _, "through", from, "and", to] => {
+      span = @point(to) - @point(from)
+      :line(@point(from), span / span.length())
+    }
+    ["Draw", "circle", _, "around", center, "through", to] =>
+      :circle(@point(center), (@point(to) - @point(center)).length())
+    [
+      "Draw",
+      "circle",
+      _,
+      "around",
+      center,
+      "with",
+      "the",
+      "compass",
+      "opened",
+      "from",
+      from,
+      "to",
+      to,
+    ] => :circle(@point(center), (@point(to) - @point(from)).length())
+    else => panic("a step that can't be understood")
+  }
+}
+
+fn Paper.follow_step(edit self, words: [Str]) {
+  if words is ["Paint", "from", from, "to", to] {
+    stroke = Stroke { from: @point(from), to: @point(to) }
+    expect not @painted.any(other => other.is_same(stroke))
+    return @painted.push(stroke)
+  }
+
+  made = @construct(words)
+  label = if made is :point(_) { words[1] } else { words[2] }
+  expect not @drawn.any((name, other) => name == label or other.is_same(made))
+  @drawn[label] = made
+  if made is :point(point) {
+    @measure(point.x, words[words.size - 2])
+    @measure(point.y, words[words.size - 1])
+  }
+}
+
+const punctuation = ascii_set("(),.:")
+
+fn rows(section: Str) -> List<List<Str>> {
+  section.lines()[1..].map(line => line.words().map(word => word.trim_chars(punctuation)))
+}
+
+// Returns what was painted, scaled to a side of 1.
+pub fn follow(instructions: Str, side: F64) -> List<Stroke> {
+  [heading, points, segments, steps] =
+    instructions.split_text("\n\n").list() else panic("a section is missing")
+  var paper = Paper { is_square: heading.contains("square"), side }
+  for at, words in rows(steps) {
+    expect words[0] == "{at + 1}"
+    paper.follow_step(words[1..])
+  }
+
+  expect paper.used.size == paper.drawn.size
+
+  var ends = Set<Text>()
+  expect rows(segments).size == paper.painted.size
+  for at, words in rows(segments) {
+    listed = Stroke { from: paper.point(words[0]), to: paper.point(words[2]) }
+    expect listed.is_same(paper.painted[at])
+    paper.measure((listed.to - listed.from).length(), words[4])
+    ends.add(words[0])
+    ends.add(words[2])
+  }
+
+  expect rows(points).size == ends.size
+  for words in rows(points) {
+    expect ends.has(words[0])
+    point = paper.point(words[0])
+    paper.measure(point.x, words[1])
+    paper.measure(point.y, words[2])
+  }
+
+  paper.painted
+}
