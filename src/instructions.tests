@@ -1,4 +1,4 @@
-import ./apprentice { follow }
+import ./apprentice { Stroke, Vec, follow, outline }
 import ./parser { parse_design, parse_library }
 
 const basics: Str = embed "../examples/basics.girih"
@@ -45,4 +45,136 @@ test "curves that only touch are described that way" {
   )
   expect text.contains("at the touching point of C3 and L3: (1.00000, 2.00000).")
   expect follow(text, 2).size == 1
+}
+
+// The rest of this file compares generated designs with a model, which moves each mark by
+// trigonometry and then cuts it at each edge.
+
+// Picks a corner, the center, the middle of an edge, or a point below the tile.
+type Pick = Int where 0 <= it < 7
+const point_names: List<Text> = ["A", "B", "C", "D", "O", "M", "X"]
+
+data Pair { first: Pick, second: Pick } where first != second
+
+// A mark is added to what's there. A symmetry encloses it.
+type Layer =
+  | segment(Pair)
+  | line(Pair)
+  | reflect(Pair)
+  | half_turn(Pair)
+  | sixths(Pair)
+  | around_tile
+
+type Layers = List<Layer> where it.size <= 3
+
+type Model { corners: List<Vec>, source: Text = "", strokes: List<Stroke> = [] }
+
+fn Model.point(self, pick: Pick) -> Vec {
+  match pick {
+    4 => @corners[@corners.size / 2] / 2
+    5 => Vec { x: 0.5, y: 0 }
+    6 => Vec { x: 0.5, y: -F64(0.75).sqrt() }
+    else => @corners[pick]
+  }
+}
+
+fn Pair.text(self) -> Text { "{point_names[@first]}, {point_names[@second]}" }
+
+fn Model.apply(edit self, layer: Layer) {
+  match layer {
+    :segment(pair) => {
+      @source += "mark {pair.text()}\n"
+      @strokes.push(Stroke { from: @point(pair.first), to: @point(pair.second) })
+    }
+    :line(pair) => {
+      @source += "mark line({pair.text()})\n"
+      (a, b) = (@point(pair.first), @point(pair.second))
+      @strokes.push(Stroke { from: a - (b - a) * 1000, to: a + (b - a) * 1000 })
+    }
+    :reflect(pair) => {
+      @source = "reflect across line({pair.text()}) \{\n{@source}}\n"
+      (a, b) = (@point(pair.first), @point(pair.second))
+      @strokes += @strokes.map(stroke => Stroke {
+        from: mirrored(stroke.from, a, b),
+        to: mirrored(stroke.to, a, b),
+      })
+    }
+    :half_turn(pair) => {
+      turn = "midpoint({pair.text()}) from {point_names[pair.first]} to {point_names[pair.second]}"
+      @repeat(2, (@point(pair.first) + @point(pair.second)) / 2, turn)
+    }
+    :sixths(pair) => {
+      turn = "{point_names[pair.first]} from {point_names[pair.second]} to apex({pair.text()})"
+      @repeat(6, @point(pair.first), turn)
+    }
+    :around_tile => @repeat(@corners.size, @point(4), "O from A to B")
+  }
+}
+
+fn mirrored(point: Vec, a: Vec, b: Vec) -> Vec {
+  normal = (b - a).left()
+  point - normal * (2 * (point - a).dot(normal) / normal.dot(normal))
+}
+
+fn turned(point: Vec, center: Vec, angle: F64) -> Vec {
+  center + (point - center) * angle.cos() + (point - center).left() * angle.sin()
+}
+
+fn Model.repeat(edit self, count: Int, center: Vec, turn: Str) {
+  @source = "repeat {count} around {turn} \{\n{@source}}\n"
+  for stroke in copy @strokes {
+    for step in 1..count {
+      angle = (360 * F64(step) / F64(count)).to_radians()
+      @strokes.push(Stroke {
+        from: turned(stroke.from, center, angle),
+        to: turned(stroke.to, center, angle),
+      })
+    }
+  }
+}
+
+fn Model.cut(self, stroke: Stroke) -> Stroke? {
+  var from = stroke.from, to = stroke.to
+  for at, corner in @corners {
+    inward = (@corners[(at + 1) % @corners.size] - corner).left()
+    (from_depth, to_depth) = ((from - corner).dot(inward), (to - corner).dot(inward))
+    if from_depth < -1e-9 and to_depth < -1e-9 { return none }
+    on_edge = from + (to - from) * (from_depth / (from_depth - to_depth))
+    if from_depth < -1e-9 { from = on_edge }
+    if to_depth < -1e-9 { to = on_edge }
+  }
+
+  if from.is_at(to) { none } else { Stroke { from, to } }
+}
+
+fn Model.design(self) -> Text {
+  (tile, opposite) = if @corners.size == 4 {
+    ("square A, B, C, D", "C")
+  } else {
+    ("hexagon A, B, C, D, E, F", "D")
+  }
+
+  """
+    tile {tile}
+    procedure apex(P, Q) \{ return cross(circle(P, Q), circle(Q, P), right_of(P, Q)) }
+    O = midpoint(A, {opposite})
+    M = midpoint(A, B)
+    X = apex(A, B)
+    {@source}
+    """
+}
+
+test "the apprentice paints just what the model does" (
+  is_square: Bool,
+  first: Pair,
+  layers: Layers,
+) {
+  var model = Model { corners: outline(if is_square { 4 } else { 6 }) }
+  model.apply(:segment(first))
+  for layer in layers { model.apply(layer) }
+
+  expected = model.strokes.filter_map(stroke => model.cut(stroke))
+  painted = follow(instructions_for(model.design(), 240), 240)
+  for stroke in expected { expect painted.any(other => other.is_same(stroke)) }
+  for stroke in painted { expect expected.any(other => other.is_same(stroke)) }
 }
