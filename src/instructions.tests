@@ -1,5 +1,6 @@
 import ./apprentice { Stroke, Vec, follow, outline }
 import ./parser { parse_design, parse_library }
+import ./syntax { Mistake }
 
 const basics: Str = embed "../examples/basics.girih"
 const star6: Str = embed "../examples/star6.girih"
@@ -45,6 +46,19 @@ test "curves that only touch are described that way" {
   )
   expect text.contains("at the touching point of C3 and L3: (1.00000, 2.00000).")
   expect follow(text, 2).size == 1
+}
+
+test "a damaged design is refused, or can still be followed" (at: u16, from: u16?) {
+  var bytes = copy rosette8.bytes
+  index = Int(at) % bytes.size
+  if from is some(other) {
+    bytes[index] = bytes[Int(other) % bytes.size]
+  } else {
+    bytes.truncate(index)
+  }
+
+  text = instructions_for(bytes.utf8_lossy(), 150) catch Mistake(_) { return }
+  _ = follow(text, 150)
 }
 
 // The rest of this file compares generated designs with a model, which moves each mark by
