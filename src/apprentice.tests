@@ -16,6 +16,14 @@ pub fn Stroke.is_same(self, other: Stroke) -> Bool {
     or (@from.is_at(other.to) and @to.is_at(other.from))
 }
 
+pub fn Stroke.overlaps(self, other: Stroke) -> Bool {
+  length = (@to - @from).length()
+  direction = (@to - @from) / length
+  line = Drawn.line(@from, direction)
+  (a, b) = ((other.from - @from).dot(direction), (other.to - @from).dot(direction))
+  line.has(other.from) and line.has(other.to) and max(a, b) > 1e-7 and min(a, b) < length - 1e-7
+}
+
 // Walks around a tile whose side is 1.
 pub fn outline(sides: Int) -> List<Vec> {
   var corners: List<Vec> = [Vec { x: 0, y: 0 }]
@@ -148,7 +156,7 @@ fn Paper.construct(edit self, words: [Str]) -> Drawn {
 fn Paper.follow_step(edit self, words: [Str]) {
   if words is ["Paint", "from", from, "to", to] {
     stroke = Stroke { from: @point(from), to: @point(to) }
-    expect not @painted.any(other => other.is_same(stroke))
+    expect not @painted.any(other => other.overlaps(stroke))
     return @painted.push(stroke)
   }
 

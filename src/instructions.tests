@@ -12,7 +12,7 @@ fn instructions_for(source: Str, side: Side) -> Text {
   var design = parse_design("design", source)
   design.procedures.append(parse_library("basics", basics))
   made = interpreter.construct(design)
-  write(made.figure, Plan(made.figure, made.trimmed), made.names, side)
+  write(made.figure, made.plan(), made.names, side)
 }
 
 test "an apprentice can follow each example" {
@@ -161,6 +161,22 @@ fn Model.cut(self, stroke: Stroke) -> Stroke? {
   if from.is_at(to) { none } else { Stroke { from, to } }
 }
 
+// Replaces strokes that overlap with one between the two ends that are farthest apart.
+fn united(strokes: [Stroke]) -> List<Stroke> {
+  var separate = List<Stroke>()
+  for stroke in strokes {
+    group = separate.filter(other => other.overlaps(stroke)) + [stroke]
+    ends = group.map(member => member.from) + group.map(member => member.to)
+    spans = ends.flat_map(from => ends.map(to => Stroke { from, to }))
+    separate.retain(other => not other.overlaps(stroke))
+    separate.push(
+      spans.max_by(span => (span.to - span.from).length()) else panic("a group has ends")
+    )
+  }
+
+  separate
+}
+
 fn Model.design(self) -> Text {
   (tile, opposite) = if @corners.size == 4 {
     ("square A, B, C, D", "C")
@@ -187,7 +203,7 @@ test "the apprentice paints just what the model does" (
   model.apply(:segment(first))
   for layer in layers { model.apply(layer) }
 
-  expected = model.strokes.filter_map(stroke => model.cut(stroke))
+  expected = united(model.strokes.filter_map(stroke => model.cut(stroke)))
   painted = follow(instructions_for(model.design(), 240), 240)
   for stroke in expected { expect painted.any(other => other.is_same(stroke)) }
   for stroke in painted { expect expected.any(other => other.is_same(stroke)) }

@@ -3,6 +3,8 @@ part expressions, procedures
 
 import ./choice { BadCrossing, Choice }
 import ./figure { Figure, SamePoint }
+import ./overlap
+import ./plan { Plan }
 import ./real { TooClose }
 import ./step { Id, Segment }
 import ./symmetry { BadTurn, Repeat }
@@ -39,6 +41,8 @@ pub fn construct(design: Design) -> Construction {
     Construction { figure: run.figure, trimmed, names }
   })
 }
+
+pub fn Construction.plan(self) -> Plan { Plan(@figure, overlap.joined(@figure, @trimmed)) }
 
 // Words each failure for the designer, and says where it happened.
 fn at_site<T>(

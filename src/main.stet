@@ -2,9 +2,8 @@ import cli
 import io
 import ./drawing
 import ./instructions
-import ./interpreter { Construction }
+import ./interpreter
 import ./parser
-import ./plan { Plan }
 import ./real { TooClose }
 import ./scale { Side }
 import ./syntax { Design, Mistake, Procedure }
@@ -32,10 +31,10 @@ fn read_design(options: Options) -> Design {
 }
 
 fn run(options: Options) -> Text {
-  Construction { figure, trimmed, names } = interpreter.construct(read_design(options))
-  plan = Plan(figure, trimmed)
-  if options.svg { return drawing.svg(figure, plan, options.size) }
-  instructions.write(figure, plan, names, options.size)
+  construction = interpreter.construct(read_design(options))
+  plan = construction.plan()
+  if options.svg { return drawing.svg(construction.figure, plan, options.size) }
+  instructions.write(construction.figure, plan, construction.names, options.size)
 }
 
 fn stop(exit_code: u8, message: Str) -> u8 {

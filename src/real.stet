@@ -65,6 +65,9 @@ pub fn Real.equals(self, other: Real) -> Bool { @minus(other).is_zero() }
 
 pub fn Real.exceeds(self, other: Real) -> Bool { @minus(other).sign() is :positive }
 
+// Unlike `exceeds`, this never fails. It puts numbers that differ by rounding error in some order.
+pub fn Real.sorts_before(self, other: Real) -> Bool { @scaled.compare(other.scaled) < 0 }
+
 // Returns the nearest whole number. A half goes up, even if rounding error left it just short.
 pub fn Real.rounded(self) -> Integer {
   one = Integer.from_int(1)
