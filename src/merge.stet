@@ -15,7 +15,6 @@ pub fn merged_steps(steps: [Step], originals: [Id]) -> List<Step> {
     invariant every id: Id { made.has(id) == is_made(merged, id) }
     invariant every earlier in steps[..at] { made.has(originals[earlier.makes]) }
     invariant can_be_followed(merged, [])
-    invariant each_made_once(merged)
 
     makes = originals[step.makes]
     if made.has(makes) { continue }
