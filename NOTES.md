@@ -2,8 +2,11 @@
 
 ## Open questions
 - Should segments that overlap only in part be joined? The spec speaks only of a segment that's
-  produced twice, so today two segments are the same only if they have the same ends after trimming.
+  produced twice. Today they're joined, so that no stretch gets two coats. Segments that only meet
+  end to end stay separate.
 - Are arcs ever painted? The spec marks only lines, so today circles are only guides.
+- Which tiles does the workshop make? Today a tile is a square or a regular hexagon.
+- May guides go beyond the tile? Today they may, and the apprentice works on a larger sheet.
 
 ## Rules that must always hold
 1. No step asks me to use a point, a line or a circle that I haven't drawn yet.
@@ -13,3 +16,19 @@
 5. All that was marked inside the tile is painted, and nothing outside it.
 6. If I follow the steps with a compass and a ruler, I arrive at the listed coordinates.
 7. A pattern has the same steps at every size.
+
+## Other rules
+- Curves that touch have one crossing. Curves that coincide have an ambiguous one.
+- A bad crossing stops the run even if the pattern doesn't need it, and nothing is printed. A
+  procedure that's never called isn't run, so only its syntax is checked.
+- A mark along an edge is kept. One that touches the tile at a single point is dropped.
+- A step is needed if a painted segment depends on it. There's no search for a shorter construction.
+  If the pattern reaches a shape in two ways, the instructions give the first.
+- A symmetry reuses any image that's already constructed, which makes that construction needed.
+- Positions within about 1e-50 of a side coincide, and those more than about 1e-30 apart don't. In
+  between, the run stops. A construction that doubles its rounding error some 150 times gets there.
+- The instructions keep the names that were given outside blocks and procedures. Other points, lines
+  and circles are numbered P1, L1 and C1, skipping names that are taken.
+- A size has at most six decimal places. Lengths are printed with three, or more for a size below 100.
+- A procedure has at least one parameter, and can't call itself. Calls nest at most 1,000 deep, and
+  so do blocks, so that the stack can't overflow.
