@@ -8,8 +8,10 @@ import ./plan { Plan }
 import ./real { TooClose }
 import ./step { Id, Segment }
 import ./symmetry { BadTurn, Repeat }
-import ./syntax { Around, Call, Command, Design, Expression, Mistake, Procedure, Site, Statement }
-import ./trim { Mark }
+import ./syntax {
+  Around, Call, Command, Design, Expression, Mistake, Procedure, Site, Statement, TileLine,
+}
+import ./trim { Mark, trim }
 
 // The names that a statement can use, in the order that they were given.
 pub type Scope = Map<Text, Id>
@@ -27,19 +29,21 @@ type Run {
 data Problem { message: Text }
 
 pub fn construct(design: Design) -> Construction {
-  at_site(design.header.site, () => {
-    var run = Run { figure: Figure(design.header.tile), procedures: by_name(design.procedures) }
-    var names: Scope = Map()
-    bind(edit names, design.header.corners, run.figure.corners)
-    run.execute_all(design.body, edit names)
+  TileLine { site, tile, corners } = design.header
+  var run = Run { figure: Figure(tile), procedures: by_name(design.procedures) }
+  var names: Scope = Map()
+  at_site(site, () => bind(edit names, corners, run.figure.corners))
+  run.execute_all(design.body, edit names)
 
-    var trimmed = List<Segment>()
-    for mark in run.marks {
-      if trim.trim(edit run.figure, mark) is some(segment) { trimmed.push(segment) }
+  trimmed = run.marks.filter_map(mark => trim(edit run.figure, mark)) catch failure {
+    match failure {
+      TooClose(too_close) => fail too_close
+      SamePoint(_) | BadCrossing(_) =>
+        panic("a mark has a length, and crosses the edge that cuts it")
     }
+  }
 
-    Construction { figure: run.figure, trimmed, names }
-  })
+  Construction { figure: run.figure, trimmed, names }
 }
 
 pub fn Construction.plan(self) -> Plan { Plan(@figure, overlap.joined(@figure, @trimmed)) }

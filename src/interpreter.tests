@@ -7,7 +7,7 @@ fn on_square(body: Str) -> Construction {
 }
 
 fn complaint(body: Str) -> Text? {
-  _ = on_square(body) catch mistake { return mistake.text() }
+  _ = on_square(body) catch Mistake(mistake) { return mistake.text() }
   none
 }
 

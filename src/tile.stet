@@ -1,5 +1,4 @@
-// The outlines that a tile can have. Each is convex, and its bottom edge runs from (0, 0) to (1,
-// 0).
+// The outlines that a tile can have. Each is convex, with a bottom edge from (0, 0) to (1, 0).
 import ./geometry { Point }
 import ./real { Real }
 
