@@ -3,12 +3,30 @@ import ./step {
   Action, Id, Segment, Step, can_be_followed, each_listed_once, each_made_once, is_listed, is_made,
 }
 
+// The two steps use the same tool in the same way, and differ only in that each id is merged.
+pub spec fn restates(merged: Step, step: Step, originals: [Id]) -> Bool {
+  originals.get(step.makes) == merged.makes and match (step.action, merged.action) {
+    (:corner(a), :corner(x)) => a == x
+    (:line(a, b), :line(x, y)) | (:crossing(a, b), :crossing(x, y)) =>
+      originals.get(a) == x and originals.get(b) == y
+    (:circle(a, b, c), :circle(x, y, z)) =>
+      originals.get(a) == x and originals.get(b) == y and originals.get(c) == z
+    else => false
+  }
+}
+
 // Keeps the first step that makes each shape.
 pub fn merged_steps(steps: [Step], originals: [Id]) -> List<Step> {
   proved require can_be_followed(steps, [])
   claim can_be_followed(result, [])
   claim each_made_once(result)
   claim every step in steps { is_made(result, originals[step.makes]) }
+  claim every kept in result {
+    any at, step in steps {
+      restates(kept, step, originals)
+        and every earlier in steps[..at] { originals[earlier.makes] != kept.makes }
+    }
+  }
 
   var merged = List<Step>(), made = Set<Id>()
   for at, step in steps {

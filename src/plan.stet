@@ -1,6 +1,6 @@
 // What the apprentice is told to draw and to paint.
 import ./figure { Figure }
-import ./merge { merged_segments, merged_steps }
+import ./merge { merged_segments, merged_steps, restates }
 import ./prune { needed_steps }
 import ./step {
   Segment, Step, all_needed, can_be_followed, each_listed_once, each_made_once, is_listed, is_made,
@@ -15,6 +15,19 @@ pub type Plan { pub readonly steps: List<Step>, pub readonly segments: List<Segm
 pub fn Plan.new(figure: Figure, trimmed: [Segment]) -> Plan {
   require every segment in trimmed {
     segment.from < figure.steps.size and segment.to < figure.steps.size
+  }
+
+  // Each step is one that the design made.
+  claim every planned in result.steps {
+    any step in figure.steps { restates(planned, step, figure.atlas.originals) }
+  }
+
+  // The plan lists the segments that it was given, and no others.
+  claim every listed in result.segments {
+    any segment in trimmed {
+      listed.from == figure.atlas.originals[segment.from]
+        and listed.to == figure.atlas.originals[segment.to]
+    }
   }
 
   claim every segment in trimmed {

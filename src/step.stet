@@ -12,11 +12,22 @@ pub type Action =
 pub data Step { makes: Id, action: Action }
 
 pub fn Action.inputs(self) -> List<Id> {
+  // The plan's claims go by this list, so it mustn't leave out anything that the action names.
+  claim every id: Id { result.has(id) == @names(id) }
+
   match self {
     :corner(_) => []
     :line(from, to) => [from, to]
     :circle(center, from, to) => [center, from, to]
     :crossing(first, second) => [first, second]
+  }
+}
+
+spec fn Action.names(self, id: Id) -> Bool {
+  match self {
+    :corner(_) => false
+    :line(a, b) | :crossing(a, b) => id == a or id == b
+    :circle(a, b, c) => id == a or id == b or id == c
   }
 }
 
