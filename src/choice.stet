@@ -1,5 +1,6 @@
 // Picks the crossing that the designer meant, or refuses to.
 import ./geometry { Curve, Line, Point }
+import ./real { clear_gap, noise }
 
 pub type Choice =
   | only
@@ -18,6 +19,14 @@ pub table BadCrossing | message: Str {
 }
 
 pub fn chosen_crossing(first: Curve, second: Curve, choice: Choice) -> Point {
+  claim if first.coincides(second) returns true { fails BadCrossing.same_curve }
+  claim if succeeds { result == choose(geometry.crossings(first, second), choice) }
+  claim if first.coincides(second) returns false
+      and geometry.crossings(first, second) returns found
+      and choose(found, choice) succeeds {
+    succeeds
+  }
+
   if first.coincides(second) { fail BadCrossing.same_curve }
   choose(geometry.crossings(first, second), choice)
 }
@@ -28,6 +37,15 @@ fn choose(crossings: [Point], choice: Choice) -> Point {
   claim if succeeds {
     every crossing in crossings {
       if choice.fits(crossing, crossings) { crossing == result }
+    }
+  }
+
+  // Unless one is too close to judge, it refuses just when none fits or several do, and says which.
+  claim if every crossing in crossings { choice.fits(crossing, crossings) succeeds } {
+    match crossings.count(crossing => choice.fits(crossing, crossings) returns true) {
+      0 => if crossings.is_empty() { fails BadCrossing.apart } else { fails BadCrossing.none_fits }
+      1 => succeeds
+      else => if choice is :only { fails BadCrossing.unchosen } else { fails BadCrossing.both_fit }
     }
   }
 
@@ -43,6 +61,9 @@ fn choose(crossings: [Point], choice: Choice) -> Point {
       if choice.fits(seen, crossings) { chosen == seen }
     }
 
+    invariant crossings[..at].count(seen => choice.fits(seen, crossings) returns true)
+      == if chosen is none { 0 } else { 1 }
+
     if not choice.fits(crossing, crossings) { continue }
     if chosen is not none { fail BadCrossing.both_fit }
     chosen = crossing
@@ -53,6 +74,29 @@ fn choose(crossings: [Point], choice: Choice) -> Point {
 
 // In a tie for nearest or farthest, both crossings fit.
 fn Choice.fits(self, crossing: Point, crossings: [Point]) -> Bool {
+  claim if fails { real.Real.sign failed _ }
+  claim if succeeds and self is :nearest(point) {
+    result
+      == every rival in crossings { distance(crossing, point) < distance(rival, point) + noise() }
+  }
+
+  claim if succeeds and self is :farthest(point) {
+    result
+      == every rival in crossings { distance(crossing, point) > distance(rival, point) - noise() }
+  }
+
+  claim if succeeds and self is :other_than(point) {
+    result == (distance(crossing, point).abs() >= clear_gap())
+  }
+
+  claim if succeeds and self is :left_of(line) {
+    result == (line.leftward(crossing).units() >= clear_gap())
+  }
+
+  claim if succeeds and self is :right_of(line) {
+    result == (line.leftward(crossing).units() <= -clear_gap())
+  }
+
   match self {
     :only => true
     :nearest(point) => not crossings.any(rival => is_nearer(rival, crossing, point))
@@ -66,3 +110,5 @@ fn Choice.fits(self, crossing: Point, crossings: [Point]) -> Bool {
 fn is_nearer(point: Point, than: Point, to: Point) -> Bool {
   than.distance_to(to).exceeds(point.distance_to(to))
 }
+
+spec fn distance(from: Point, to: Point) -> Int { from.distance_to(to).units() }

@@ -19,6 +19,15 @@ pub data TooClose {}
 
 pub fn TooClose.text(self) -> Text { "two positions are too close to tell whether they coincide" }
 
+// The number's exact value, in units of its last bit.
+pub spec fn Real.units(self) -> Int { @scaled.value() }
+
+// A difference of fewer units than this is rounding error. It's about 1e-50.
+pub spec fn noise() -> Int { 1 << 154 }
+
+// A difference of at least this many units is real. It's about 1e-30.
+pub spec fn clear_gap() -> Int { 1 << 220 }
+
 pub fn Real.new(whole: Int) -> Real { Real { scaled: Integer.from_int(whole).shl(fraction_bits) } }
 
 pub fn Real.ratio(numerator: Int, denominator: Int) -> Real {
@@ -53,7 +62,23 @@ pub fn Real.sqrt(self) -> Real {
 
 // Every geometric decision comes down to this, so it fails where it would have to guess.
 pub fn Real.sign(self) -> Sign {
+  claim fails == (noise() <= @units().abs() < clear_gap())
+  claim if succeeds {
+    match result {
+      :negative => @units() <= -clear_gap()
+      :zero => @units().abs() < noise()
+      :positive => @units() >= clear_gap()
+    }
+  }
+
   bits = @scaled.magnitude.bit_length()
+  proof big.power_of_two_is_monotonic(min(bits, noise_bits), noise_bits)
+  proof big.power_of_two_is_monotonic(min(bits, certain_bits), certain_bits)
+  proof big.power_of_two_is_monotonic(noise_bits, max(bits - 1, noise_bits))
+  proof big.power_of_two_is_monotonic(certain_bits, max(bits - 1, certain_bits))
+  proof shift_is_power(noise_bits)
+  proof shift_is_power(certain_bits)
+
   if bits <= noise_bits { return :zero }
   if bits <= certain_bits { fail TooClose {} }
   if @scaled.negative { :negative } else { :positive }
@@ -63,7 +88,14 @@ pub fn Real.is_zero(self) -> Bool { @sign() is :zero }
 
 pub fn Real.equals(self, other: Real) -> Bool { @minus(other).is_zero() }
 
-pub fn Real.exceeds(self, other: Real) -> Bool { @minus(other).sign() is :positive }
+pub fn Real.exceeds(self, other: Real) -> Bool {
+  spec lead = @units() - other.units()
+  claim if succeeds {
+    if result { lead >= clear_gap() } else { lead < noise() }
+  }
+
+  @minus(other).sign() is :positive
+}
 
 // Unlike `exceeds`, this never fails. It puts numbers that differ by rounding error in some order.
 pub fn Real.sorts_before(self, other: Real) -> Bool { @scaled.compare(other.scaled) < 0 }
