@@ -5,17 +5,20 @@ type Kind = point | line | circle
 
 fn cell_point(cell: Cell) -> Point { Point(cell % 3, cell / 3).times(Real(2).sqrt()) }
 
+fn shape_of(kind: Kind, from: Point, to: Point) -> Shape {
+  match kind {
+    :point => :point(Line.through(from, to).point_at(from.distance_to(to), Real(0)))
+    :line => :curve(:line(Line.through(from, to)))
+    :circle => :curve(:circle(Circle { center: from, radius: from.distance_to(to) }))
+  }
+}
+
 test "finds the same originals as a search through every shape" (drawn: List<(Kind, Cell, Cell)>) {
   var atlas = Atlas()
   for (kind, from_cell, to_cell) in drawn {
     if from_cell == to_cell { continue }
     (from, to) = (cell_point(from_cell), cell_point(to_cell))
-    shape: Shape = match kind {
-      :point => :point(Line.through(from, to).point_at(from.distance_to(to), Real(0)))
-      :line => :curve(:line(Line.through(from, to)))
-      :circle => :curve(:circle(Circle { center: from, radius: from.distance_to(to) }))
-    }
-
+    shape = shape_of(kind, from, to)
     id = atlas.add(shape)
     expect atlas.originals[id] == atlas.shapes.find_where(other => other.coincides(shape))
   }
@@ -35,4 +38,22 @@ test "points on either side of a bucket's edge are merged" {
   var atlas = Atlas()
   id = atlas.add(on_axis(inside))
   expect atlas.find(on_axis(outside)) == id
+}
+
+// The proofs stop short of this: a shape that has barely moved has to stay in reach of its bucket.
+test "a shape that's nudged is merged, too close to tell, or kept apart" {
+  (kind, moves_both_points) = (each(Kind.all), each(true, false))
+  from = Point(3, -2).times(Real(each(0, 1, 1_000_000)))
+  to = from.plus(Point(1, 1))
+  var atlas = Atlas(), nudge = each(Point(1, 0), Point(0, -1))
+  id = atlas.add(shape_of(kind, from, to))
+
+  places = each(28, 33, 47, 52)
+  for _ in 0..places { nudge = nudge.times(Real.ratio(1, 10)) }
+  nudged = shape_of(kind, if moves_both_points { from.plus(nudge) } else { from }, to.plus(nudge))
+  match places {
+    28 => expect atlas.find(nudged) is none
+    52 => expect atlas.find(nudged) == id
+    else => expect atlas.find(nudged) fails real.TooClose {}
+  }
 }
