@@ -20,6 +20,29 @@ pub type Figure {
   claim every at, step in @steps {
     every input in step.action.inputs() { input < at }
   }
+  // Carrying out a step gives the shape that's recorded for it.
+  claim every at, step in @steps { draws(step.action, @atlas.shapes[at], @atlas.shapes, @tile) }
+
+spec fn draws(action: Action, shape: Shape, shapes: [Shape], tile: Tile) -> Bool {
+  match (action, shape) {
+    (:corner(number), :point(point)) =>
+      tile.corners().get(number) is some(corner) and corner.point == point
+    (:line(from, to), :curve(:line(line))) => shapes.get(from) is some(:point(a))
+      and shapes.get(to) is some(:point(b))
+      and line == Line.through(a, b)
+    (:circle(center, from, to), :curve(:circle(circle))) => shapes.get(center)
+        is some(:point(middle))
+      and shapes.get(from) is some(:point(a))
+      and shapes.get(to) is some(:point(b))
+      and circle.center == middle
+      and circle.radius == a.distance_to(b)
+    (:crossing(first, second), :point(point)) => shapes.get(first) is some(:curve(a))
+      and shapes.get(second) is some(:curve(b))
+      and geometry.crossings(a, b) returns found
+      and found.has(point)
+    else => false
+  }
+}
 
 // Two points coincide where they had to give a direction or a length.
 pub data SamePoint {}
@@ -51,6 +74,7 @@ pub fn Figure.cross(edit self, first: Id, second: Id, choice: Choice) -> Id {
 
 fn Figure.record(edit self, action: Action, take shape: Shape) -> Id {
   proved require every input in action.inputs() { input < @steps.size }
+  proved require draws(action, shape, @atlas.shapes, @tile)
 
   id = @atlas.add(shape)
   @steps.push(Step { makes: id, action })
