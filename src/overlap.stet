@@ -1,25 +1,109 @@
 // Joins segments that share a stretch, which would otherwise get two coats of paint.
-import ./atlas { Atlas }
+//
+// The first segment on each line is that line's guide, and all of them are measured along it.
+part overlap_claims
+
+import ./atlas { Atlas, Shape, coincide }
 import ./figure { Figure }
 import ./geometry { Line }
-import ./real { Real }
+import ./real { Real, noise }
+import ./span { Span, joined_on_line }
 import ./step { Id, Segment }
-
-// A segment, with its ends measured along its line. `order` is its place among the marks.
-data Span { order: Size, segment: Segment, start: Real, end: Real }
 
 // Segments that only meet end to end stay separate. Each has to have some length, as trimmed ones
 // do.
 pub fn joined(figure: Figure, segments: [Segment]) -> List<Segment> {
-  var lines = Atlas(), spans_by_line = Map<Id, List<Span>>()
-  for order, segment in segments {
-    id = lines.add(:curve(:line(line_of(figure, segment))))
-    first = lines.originals[id]
-    spans_by_line.get_or_insert(first, []).push(measured(figure, order, segment, segments[first]))
+  // No stretch is lost.
+  claim if succeeds {
+    every segment in segments {
+      any stroke in result { covers(figure, segments, stroke, segment) }
+    }
   }
 
-  spans = spans_by_line.values().flat_map(on_line => joined_on_line(on_line))
-  spans.sorted_by(span => span.order).map(span => span.segment)
+  // None is invented.
+  claim if succeeds {
+    every stroke in result { is_all_marked(figure, segments, stroke) }
+  }
+
+  by_guide = spans_by_guide(figure, segments)
+  var runs = List<Span>()
+  for guide, on_line in by_guide {
+    invariant every run in runs { is_all_marked(figure, segments, run.segment) }
+    invariant every done, spans in by_guide {
+      _rest.has(done) or every span in spans {
+        any run in runs { covers(figure, segments, run.segment, segments[span.order]) }
+      }
+    }
+
+    line_runs = joined_on_line(on_line)
+    proof runs_match_marks(figure, segments[guide], segments, on_line, line_runs)
+    runs.append(line_runs)
+  }
+
+  prove every at in 0..segments.size {
+    any run in runs { covers(figure, segments, run.segment, segments[at]) }
+  }
+
+  runs.sorted_by(run => run.order).map(run => run.segment)
+}
+
+fn spans_by_guide(figure: Figure, segments: [Segment]) -> Map<Size, List<Span>> {
+  claim if succeeds {
+    every guide, spans in result {
+      guide < segments.size and are_measured(figure, segments[guide], segments, spans)
+    }
+  }
+
+  claim if succeeds {
+    every at in 0..segments.size {
+      any _, spans in result { has_order(spans, at) }
+    }
+  }
+
+  guides = guides_of(figure, segments)
+  var groups = Map<Size, List<Span>>()
+  for order, guide in guides {
+    invariant every key, spans in groups {
+      key < segments.size and are_measured(figure, segments[key], segments, spans)
+    }
+
+    invariant every at in 0..order {
+      groups.get(guides[at]) is some(spans) and has_order(spans, at)
+    }
+
+    next = measured(figure, order, segments[order], segments[guide])
+    prove are_measured(figure, segments[guide], segments, [next])
+    spec before = groups
+    spec added = next
+    groups.get_or_insert(guide, []).push(next)
+    prove groups.get(guide) == (before.get(guide) else []) + [added]
+    prove every key: Size { key == guide or groups.get(key) == before.get(key) }
+  }
+
+  prove every at in 0..segments.size {
+    groups.get(guides[at]) is some(spans) and has_order(spans, at)
+  }
+
+  groups
+}
+
+// Returns the position of each segment's guide.
+fn guides_of(figure: Figure, segments: [Segment]) -> List<Size> {
+  claim if succeeds {
+    result.size == segments.size and every at, guide in result {
+      guide <= at and lies_along(figure, segments[guide], segments[at])
+    }
+  }
+
+  var lines = Atlas()
+  for at, segment in segments {
+    invariant lines.shapes.size == at
+    invariant every id, shape in lines.shapes { line_shape(figure, segments[id]) == shape }
+
+    _ = lines.add(:curve(:line(line_of(figure, segment))))
+  }
+
+  lines.originals
 }
 
 fn line_of(figure: Figure, segment: Segment) -> Line {
@@ -28,26 +112,12 @@ fn line_of(figure: Figure, segment: Segment) -> Line {
 
 // Turns the segment to run the same way as `guide`, which is on the same line.
 fn measured(figure: Figure, order: Size, segment: Segment, guide: Segment) -> Span {
+  claim if succeeds {
+    result.order == order and result.is_forward() and measures(figure, guide, result, segment)
+  }
+
   line = line_of(figure, guide)
   (from, to) = (line.along(figure.point(segment.from)), line.along(figure.point(segment.to)))
   if to.exceeds(from) { return Span { order, segment, start: from, end: to } }
   Span { order, segment: Segment { from: segment.to, to: segment.from }, start: to, end: from }
-}
-
-fn joined_on_line(take spans: List<Span>) -> List<Span> {
-  spans.sort_with((a, b) => a.start.sorts_before(b.start))
-  var runs = List<Span>()
-  for span in spans {
-    if edit runs.last() is some(run) and run.end.exceeds(span.start) {
-      run.order = min(run.order, span.order)
-      if span.end.exceeds(run.end) {
-        run.end = span.end
-        run.segment.to = span.segment.to
-      }
-    } else {
-      runs.push(span)
-    }
-  }
-
-  runs
 }

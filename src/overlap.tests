@@ -17,3 +17,25 @@ test "segments that share a stretch become one" {
 test "segments that touch or are apart stay as they were marked" {
   expect joined_in_row([(5, 6), (0, 2), (2, 4)]) == [(5, 6), (0, 2), (2, 4)]
 }
+
+type Peg = Int where 0 <= it < 7
+
+// Each gap that's marked gets one coat, and a stroke ends only where no mark runs through.
+test "a row is painted once, and broken only where marks meet end to end" (
+  marked: List<(Peg, Peg)>,
+) {
+  pairs = marked.filter(((a, b)) => a != b).map(((a, b)) => (Int(a), Int(b)))
+  var expected = List<(Int?, Int?)>()
+  for gap in 0..6 {
+    over = pairs.filter(((a, b)) => min(a, b) <= gap < max(a, b))
+    if over.any(((a, b)) => min(a, b) < gap) {
+      expected[expected.size - 1].1 = gap + 1
+    } else if not over.is_empty() {
+      expected.push((gap, gap + 1))
+    }
+  }
+
+  strokes = joined_in_row(pairs)
+  expect strokes.size == expected.size
+  for (a, b) in expected { expect strokes.has((a, b)) or strokes.has((b, a)) }
+}
