@@ -20,6 +20,8 @@ pub table BadCrossing | message: Str {
 
 pub fn chosen_crossing(first: Curve, second: Curve, choice: Choice) -> Point {
   claim if first.coincides(second) returns true { fails BadCrossing.same_curve }
+  claim if succeeds { geometry.crossings(first, second) returns _ }
+  claim if succeeds { geometry.crossings(first, second).has(result) }
   claim if succeeds { result == choose(geometry.crossings(first, second), choice) }
   claim if first.coincides(second) returns false
       and geometry.crossings(first, second) returns found

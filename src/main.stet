@@ -43,6 +43,11 @@ fn stop(exit_code: u8, message: Str) -> u8 {
 }
 
 fn main() -> u8 {
+  // Steps are only printed once the whole design has run without a mistake.
+  claim before io.with_stdout(_) { interpreter.construct returned _ and run returned _ }
+  claim never uses Stdout except [io.with_stdout, cli.read, cli.report]
+  claim if run failed _ { result != 0 }
+
   options = cli.read<Options>("girih") catch e { return cli.report(e) }
   output = run(options) catch failure {
     return match failure {

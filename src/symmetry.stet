@@ -54,11 +54,32 @@ fn Repeat.turns(self, edit figure: Figure) -> List<Motion> {
   turns
 }
 
+// The two marks are of the same line, or run between the same points.
+spec fn are_alike(a: Mark, b: Mark, originals: [Id]) -> Bool {
+  match (a, b) {
+    (:line(x), :line(y)) => originals.get(x) == originals.get(y)
+    (:segment(x), :segment(y)) =>
+      originals.get(x.from) == originals.get(y.from) and originals.get(x.to) == originals.get(y.to)
+    else => false
+  }
+}
+
 // Without this, nested symmetries would multiply the same few marks.
 fn distinct_marks(figure: Figure, marks: [Mark]) -> List<Mark> {
+  claim every mark in marks {
+    any kept in result { are_alike(kept, mark, figure.atlas.originals) }
+  }
+
+  claim every kept in result { marks.has(kept) }
+
   originals = figure.atlas.originals
   var firsts = Map<Mark, Mark>()
-  for mark in marks {
+  for at, mark in marks {
+    invariant every key, kept in firsts { marks.has(kept) and are_alike(key, kept, originals) }
+    invariant every seen in marks[..at] {
+      any _, kept in firsts { are_alike(kept, seen, originals) }
+    }
+
     merged: Mark = match mark {
       :line(line) => :line(originals[line])
       :segment(Segment { from, to }) =>
