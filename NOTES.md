@@ -27,6 +27,9 @@
 - A symmetry reuses any image that's already constructed, which makes that construction needed.
 - Positions within about 1e-50 of a side coincide, and those more than about 1e-30 apart don't. In
   between, the run stops. A construction that doubles its rounding error some 150 times gets there.
+- Curves that cut less than about 1e-30 into each other stop the run too, unless their crossings are
+  within about 1e-30 of each other, which counts as touching. Some 120 doublings of a true touch's
+  rounding error get there.
 - The instructions keep the names that were given outside blocks and procedures. Other points, lines
   and circles are numbered P1, L1 and C1, skipping names that are taken.
 - A size has at most six decimal places. Lengths are printed with three, or more for a size below 100.

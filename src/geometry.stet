@@ -109,10 +109,22 @@ fn circle_crossings(a: Circle, b: Circle) -> List<Point> {
 fn chord_ends(radius: Real, from_center: Real) -> List<Real> {
   match radius.minus(from_center.abs()).sign() {
     :negative => []
-    :zero => [Real(0)]
+    :zero => {
+      // A chord that's only 1e-50 inside its circle is still 1e-25 long.
+      if from_center.abs().sorts_before(radius)
+          and half_chord(radius, from_center).is_clearly_nonzero() {
+        fail TooClose {}
+      }
+
+      [Real(0)]
+    }
     :positive => {
-      half = radius.squared().minus(from_center.squared()).sqrt()
+      half = half_chord(radius, from_center)
       [half.negated(), half]
     }
   }
+}
+
+fn half_chord(radius: Real, from_center: Real) -> Real {
+  radius.squared().minus(from_center.squared()).sqrt()
 }

@@ -190,3 +190,11 @@ test "points that are too close to tell apart stop the run" {
   expect complaint(close_to_d(90) + "mark D, X") is none
   expect complaint(close_to_d(110)) == "f:2: {TooClose {}.text()}\n  called from f:2"
 }
+
+// The circle meets the top edge at X, and again as far beyond D. Their distance from D is squared
+// in how far the circle rises above the edge, so that's lost in rounding error long before.
+test "two crossings that are close together aren't taken for a touch" {
+  crossing = "Y = cross(circle(A, X), line(C, D))"
+  expect complaint(close_to_d(45) + crossing) == "f:3: {BadCrossing.unchosen.message}"
+  expect complaint(close_to_d(each(60, 83, 99)) + crossing) == "f:3: {TooClose {}.text()}"
+}

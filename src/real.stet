@@ -86,6 +86,9 @@ pub fn Real.sign(self) -> Sign {
 
 pub fn Real.is_zero(self) -> Bool { @sign() is :zero }
 
+// Unlike `is_zero`, this never fails. It's false where that would.
+pub fn Real.is_clearly_nonzero(self) -> Bool { @scaled.magnitude.bit_length() > certain_bits }
+
 pub fn Real.equals(self, other: Real) -> Bool { @minus(other).is_zero() }
 
 pub fn Real.exceeds(self, other: Real) -> Bool {
