@@ -1,6 +1,8 @@
 // These tests run the real main on a simulated machine.
 import server/scenarios { CommandResult, run_command, write_file }
 
+const basics: Str = embed "../examples/basics.girih"
+
 const tent = """
   tile square A, B, C, D
   unused = cross(line(A, C), line(B, D))
@@ -54,6 +56,22 @@ test "a mistake stops the run before anything is printed" with scenarios {
     write_file("bad", "{tent}\nX = cross(line(A, B), line(C, D))")
     stderr = "girih: bad:6: missing crossing: the two curves don't meet\n"
     expect run_command("bad -s 1") == CommandResult { exit_code: 1, stderr }
+  })
+}
+
+test "marks that are too close to trim stop the run, with no line to blame" with scenarios {
+  // Y is 1e-18 of a side from D, and so 4e-37 below the top edge.
+  design = """
+    tile square A, B, C, D
+    X = {"midpoint(A, ".repeat(60)}B{")".repeat(60)}
+    Y = cross(circle(D, A, X), circle(A, B), nearest(C))
+    mark A, Y
+    """
+  with_tool(() => {
+    write_file("basics", basics)
+    write_file("close", design)
+    stderr = "girih: two positions are too close to tell whether they coincide\n"
+    expect run_command("close -s 1 -u basics") == CommandResult { exit_code: 1, stderr }
   })
 }
 

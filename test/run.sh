@@ -20,6 +20,14 @@ test "$(grep -c '\. Paint from' out)" = 4096
 "$PROGRAM" large.girih --size 1000 --svg > out
 test "$(tail -n 1 out)" = '</svg>'
 
+# Instructions that were cut short mustn't pass for whole ones.
+if [ -w /dev/full ]; then
+  code=0
+  "$PROGRAM" large.girih --size 1000 > /dev/full 2> err || code=$?
+  test "$code" = 3
+  grep -q '^girih: the output is incomplete' err
+fi
+
 printf 'tile square A, B, C, D\nmark A, C\nX = cross(circle(A, B), circle(B, A))\n' > bad.girih
 code=0
 "$PROGRAM" bad.girih --size 150 > out 2> err || code=$?
