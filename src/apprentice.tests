@@ -35,7 +35,7 @@ pub fn outline(sides: Int) -> List<Vec> {
   corners
 }
 
-type Drawn = point(Vec) | line(origin: Vec, direction: Vec) | circle(center: Vec, radius: F64)
+pub type Drawn = point(Vec) | line(origin: Vec, direction: Vec) | circle(center: Vec, radius: F64)
 
 fn Drawn.is_same(self, other: Drawn) -> Bool {
   match (self, other) {
@@ -89,12 +89,16 @@ fn crossing(first: Drawn, second: Drawn, which: Str) -> Vec {
   point
 }
 
-type Paper {
+pub data Paper {
   is_square: Bool,
   side: F64,
   drawn: Map<Text, Drawn> = Map(),
   used: Set<Text> = Set(),
   painted: List<Stroke> = [],
+}
+
+pub fn Paper.outline(self) -> List<Vec> {
+  outline(if @is_square { 4 } else { 6 })
 }
 
 fn Paper.find(edit self, label: Str) -> Drawn {
@@ -115,11 +119,17 @@ fn Paper.corner(self, place: Str) -> Vec {
     ["bottom left", "bottom right", "rightmost corner", "top right", "top left", "leftmost corner"]
   }
 
-  outline(places.size)[places.find(place) else panic("an unknown corner")]
+  @outline()[places.find(place) else panic("an unknown corner")]
 }
 
+// A length has to be right to its last printed place, as far as an F64 can tell on a huge tile.
 fn Paper.measure(self, length: F64, printed: Str) {
-  expect printed.to_float() is some(number) and (number - length * @side).abs() < 0.000501
+  (_, some(fraction)) = printed.cut('.') else panic("a length has no decimal point")
+  last_place = F64(0.1).powi(fraction.size)
+  expect fraction.size >= 3 and last_place < 1.001e-5 * @side
+
+  slack = 0.5 * last_place + 1e-9 * @side
+  expect printed.to_float() is some(number) and (number - length * @side).abs() < slack
 }
 
 fn Paper.construct(edit self, words: [Str]) -> Drawn {
@@ -176,8 +186,8 @@ fn rows(section: Str) -> List<List<Str>> {
   section.lines()[1..].map(line => line.words().map(word => word.trim_chars(punctuation)))
 }
 
-// Returns what was painted, scaled to a side of 1.
-pub fn follow(instructions: Str, side: F64) -> List<Stroke> {
+// Returns what was drawn and painted, scaled to a side of 1.
+pub fn follow(instructions: Str, side: F64) -> Paper {
   [heading, points, segments, steps] =
     instructions.split_text("\n\n").list() else panic("a section is missing")
   var paper = Paper { is_square: heading.contains("square"), side }
@@ -206,5 +216,5 @@ pub fn follow(instructions: Str, side: F64) -> List<Stroke> {
     paper.measure(point.y, words[2])
   }
 
-  paper.painted
+  paper
 }

@@ -1,33 +1,23 @@
 import ./apprentice { Stroke, Vec, follow, outline }
-import ./parser { parse_design, parse_library }
 import ./syntax { Mistake }
+import ./workshop { check_design, instructions_for }
 
-const basics: Str = embed "../examples/basics.girih"
 const star6: Str = embed "../examples/star6.girih"
 const rosette8: Str = embed "../examples/rosette8.girih"
 const star10: Str = embed "../examples/star10.girih"
 const rosette12: Str = embed "../examples/rosette12.girih"
 
-fn instructions_for(source: Str, side: Side) -> Text {
-  var design = parse_design("design", source)
-  design.procedures.append(parse_library("basics", basics))
-  made = interpreter.construct(design)
-  write(made.figure, made.plan(), made.names, side)
+const examples = [(star6, 12), (rosette8, 40), (star10, 10), (rosette12, 60)]
+
+test "an apprentice can follow each example, from the smallest size to the largest" {
+  (source, segments) = each(examples)
+  side: Side = each(0.000001, 99.999999, 150, 9_223_372_036_854.775807)
+  expect check_design(source, side).painted.size == segments
 }
 
-test "an apprentice can follow each example" {
-  (source, segments) = each((star6, 12), (rosette8, 40), (star10, 10), (rosette12, 60))
-  expect follow(instructions_for(source, 150), 150).size == segments
-}
-
-fn steps_without_coordinates(source: Str, side: Side) -> List<Text> {
-  text = instructions_for(source, side)
-  (_, some(steps)) = text.cut_text("\nSteps") else panic("there are no steps")
-  steps.lines().map(line => "{line.cut(':').0}")
-}
-
-test "the steps are the same at every size" (side: Side) {
-  expect steps_without_coordinates(star6, side) == steps_without_coordinates(star6, 1)
+test "the steps are the same at every size" (example: u8, side: Side) {
+  (source, segments) = examples[Int(example) % examples.size]
+  expect check_design(source, side).painted.size == segments
 }
 
 test "what's marked off the tile costs no steps" {
@@ -45,7 +35,7 @@ test "curves that only touch are described that way" {
     2,
   )
   expect text.contains("at the touching point of C3 and L3: (1.00000, 2.00000).")
-  expect follow(text, 2).size == 1
+  expect follow(text, 2).painted.size == 1
 }
 
 test "a damaged design is refused, or can still be followed" (at: u16, from: u16?) {
@@ -198,13 +188,14 @@ test "the apprentice paints just what the model does" (
   is_square: Bool,
   first: Pair,
   layers: Layers,
+  side: Side,
 ) {
   var model = Model { corners: outline(if is_square { 4 } else { 6 }) }
   model.apply(:segment(first))
   for layer in layers { model.apply(layer) }
 
   expected = united(model.strokes.filter_map(stroke => model.cut(stroke)))
-  painted = follow(instructions_for(model.design(), 240), 240)
+  painted = check_design(model.design(), side).painted
   for stroke in expected { expect painted.any(other => other.is_same(stroke)) }
   for stroke in painted { expect expected.any(other => other.is_same(stroke)) }
 }

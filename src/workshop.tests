@@ -1,0 +1,39 @@
+// Runs a design, and checks all that the program prints for it.
+import ./apprentice { Paper, follow }
+import ./drawing
+import ./instructions
+import ./interpreter { Construction }
+import ./parser { parse_design, parse_library }
+import ./scale { Side }
+import ./viewer { check_picture }
+
+const basics: Str = embed "../examples/basics.girih"
+
+fn construct(source: Str) -> Construction {
+  var design = parse_design("design", source)
+  design.procedures.append(parse_library("basics", basics))
+  interpreter.construct(design)
+}
+
+pub fn instructions_for(source: Str, side: Side) -> Text {
+  made = construct(source)
+  instructions.write(made.figure, made.plan(), made.names, side)
+}
+
+fn steps_without_coordinates(text: Str) -> List<Str> {
+  (_, some(steps)) = text.cut_text("\nSteps") else panic("there are no steps")
+  steps.lines().map(line => line.cut(':').0)
+}
+
+// The instructions can be followed, have the steps that they'd have for a side of 1, and give what
+// the picture shows. Returns the apprentice's work.
+pub fn check_design(source: Str, side: Side) -> Paper {
+  made = construct(source)
+  plan = made.plan()
+  text = instructions.write(made.figure, plan, made.names, side)
+  expect steps_without_coordinates(text) == steps_without_coordinates(instructions_for(source, 1))
+
+  paper = follow(text, F64(side.units) / 1e6)
+  check_picture(drawing.svg(made.figure, plan, side), paper)
+  paper
+}
