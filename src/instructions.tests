@@ -1,4 +1,5 @@
 import ./apprentice { Stroke, Vec, follow, outline }
+import ./pattern { check_painted, reflected, repeated, whole_line }
 import ./syntax { Mistake }
 import ./workshop { check_design, instructions_for }
 
@@ -51,8 +52,8 @@ test "a damaged design is refused, or can still be followed" (at: u16, from: u16
   _ = follow(text, 150)
 }
 
-// The rest of this file compares generated designs with a model, which moves each mark by
-// trigonometry and then cuts it at each edge.
+// The rest of this file compares layers of marks and symmetries with a model. They use only seven
+// points, so that marks often coincide and overlap.
 
 // Picks a corner, the center, the middle of an edge, or a point below the tile.
 type Pick = Int where 0 <= it < 7
@@ -92,16 +93,11 @@ fn Model.apply(edit self, layer: Layer) {
     }
     :line(pair) => {
       @source += "mark line({pair.text()})\n"
-      (a, b) = (@point(pair.first), @point(pair.second))
-      @strokes.push(Stroke { from: a - (b - a) * 1000, to: a + (b - a) * 1000 })
+      @strokes.push(whole_line(@point(pair.first), @point(pair.second)))
     }
     :reflect(pair) => {
       @source = "reflect across line({pair.text()}) \{\n{@source}}\n"
-      (a, b) = (@point(pair.first), @point(pair.second))
-      @strokes += @strokes.map(stroke => Stroke {
-        from: mirrored(stroke.from, a, b),
-        to: mirrored(stroke.to, a, b),
-      })
+      @strokes = reflected(@strokes, @point(pair.first), @point(pair.second))
     }
     :half_turn(pair) => {
       turn = "midpoint({pair.text()}) from {point_names[pair.first]} to {point_names[pair.second]}"
@@ -115,56 +111,9 @@ fn Model.apply(edit self, layer: Layer) {
   }
 }
 
-fn mirrored(point: Vec, a: Vec, b: Vec) -> Vec {
-  normal = (b - a).left()
-  point - normal * (2 * (point - a).dot(normal) / normal.dot(normal))
-}
-
-fn turned(point: Vec, center: Vec, angle: F64) -> Vec {
-  center + (point - center) * angle.cos() + (point - center).left() * angle.sin()
-}
-
 fn Model.repeat(edit self, count: Int, center: Vec, turn: Str) {
   @source = "repeat {count} around {turn} \{\n{@source}}\n"
-  for stroke in copy @strokes {
-    for step in 1..count {
-      angle = (360 * F64(step) / F64(count)).to_radians()
-      @strokes.push(Stroke {
-        from: turned(stroke.from, center, angle),
-        to: turned(stroke.to, center, angle),
-      })
-    }
-  }
-}
-
-fn Model.cut(self, stroke: Stroke) -> Stroke? {
-  var from = stroke.from, to = stroke.to
-  for at, corner in @corners {
-    inward = (@corners[(at + 1) % @corners.size] - corner).left()
-    (from_depth, to_depth) = ((from - corner).dot(inward), (to - corner).dot(inward))
-    if from_depth < -1e-9 and to_depth < -1e-9 { return none }
-    on_edge = from + (to - from) * (from_depth / (from_depth - to_depth))
-    if from_depth < -1e-9 { from = on_edge }
-    if to_depth < -1e-9 { to = on_edge }
-  }
-
-  if from.is_at(to) { none } else { Stroke { from, to } }
-}
-
-// Replaces strokes that overlap with one between the two ends that are farthest apart.
-fn united(strokes: [Stroke]) -> List<Stroke> {
-  var separate = List<Stroke>()
-  for stroke in strokes {
-    group = separate.filter(other => other.overlaps(stroke)) + [stroke]
-    ends = group.map(member => member.from) + group.map(member => member.to)
-    spans = ends.flat_map(from => ends.map(to => Stroke { from, to }))
-    separate.retain(other => not other.overlaps(stroke))
-    separate.push(
-      spans.max_by(span => (span.to - span.from).length()) else panic("a group has ends")
-    )
-  }
-
-  separate
+  @strokes = repeated(@strokes, count, center)
 }
 
 fn Model.design(self) -> Text {
@@ -194,8 +143,5 @@ test "the apprentice paints just what the model does" (
   model.apply(:segment(first))
   for layer in layers { model.apply(layer) }
 
-  expected = united(model.strokes.filter_map(stroke => model.cut(stroke)))
-  painted = check_design(model.design(), side).painted
-  for stroke in expected { expect painted.any(other => other.is_same(stroke)) }
-  for stroke in painted { expect expected.any(other => other.is_same(stroke)) }
+  check_painted(check_design(model.design(), side), model.strokes)
 }
