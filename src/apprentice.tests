@@ -37,7 +37,7 @@ pub fn outline(sides: Int) -> List<Vec> {
 
 pub type Drawn = point(Vec) | line(origin: Vec, direction: Vec) | circle(center: Vec, radius: F64)
 
-fn Drawn.is_same(self, other: Drawn) -> Bool {
+pub fn Drawn.is_same(self, other: Drawn) -> Bool {
   match (self, other) {
     (:point(a), :point(b)) => a.is_at(b)
     (:line(_, _), :line(origin, direction)) => @has(origin) and @has(origin + direction)
@@ -55,7 +55,7 @@ fn Drawn.has(self, point: Vec) -> Bool {
 }
 
 // Returns the middle of the chord that two curves share, and the way from there to one end.
-fn shared_chord(first: Drawn, second: Drawn) -> (Vec, Vec) {
+pub fn shared_chord(first: Drawn, second: Drawn) -> (Vec, Vec) {
   match (first, second) {
     (:line(a, u), :line(b, v)) => (a + u * ((b - a).dot(v.left()) / u.dot(v.left())), u * 0)
     (:line(origin, direction), :circle(center, radius)) => {

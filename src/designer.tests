@@ -1,0 +1,198 @@
+// Writes designs at random, each statement building on what came before, and works out by a model
+// what they should give.
+import random
+import ./apprentice { Drawn, Paper, Stroke, Vec, outline }
+import ./pattern { check_painted, whole_line }
+import ./scale { Side }
+import ./sketch { Unclear, Wish, are_apart, judge }
+import ./syntax { Mistake }
+import ./workshop { check_design, instructions_for }
+
+// An expression, and what the model makes of it.
+data Term { text: Text, shape: Drawn }
+data Spot { text: Text, at: Vec }
+
+// Some statements are written as comments that begin with one of these, for a test to switch on. A
+// bad one ends with the message that it should stop the run with.
+const unused = "#unused "
+const bad = "#bad "
+
+type Designer {
+  rng: random.Rng,
+  source: Text = "",
+  scope: List<Term> = [],
+  marked: List<Stroke> = [],
+}
+
+fn Designer.pick<T: Copy>(edit self, items: [T]) -> T {
+  @rng.choice(items) else panic("there's always something to pick")
+}
+
+// Most names look like the labels that the program hands out, whatever they name.
+fn Designer.name(edit self, shape: Drawn) -> Text {
+  stem = @pick(["P", "L", "C", "o'rta"])
+  var number = 1 + @rng.below(4)
+  while @scope.any(term => term.text == "{stem}{number}") { number += 1 }
+  @scope.push(Term { text: "{stem}{number}", shape })
+  "{stem}{number}"
+}
+
+fn Designer.spots(self) -> List<Spot> {
+  @scope.filter_map(term => if term.shape is :point(at) {
+    some(Spot { text: term.text, at })
+  } else {
+    none
+  })
+}
+
+// Favors the newest points, so that constructions get deep.
+fn Designer.spot(edit self) -> Spot {
+  spots = @spots()
+  if @rng.chance(0.4) { @pick(spots.last_items(2)) } else { @pick(spots) }
+}
+
+fn Designer.two_spots(edit self) -> (Spot, Spot) {
+  first = @spot()
+  (first, @pick(@spots().filter(other => are_apart(first.at, other.at))))
+}
+
+fn Designer.line(edit self) -> Term {
+  (from, to) = @two_spots()
+  direction = (to.at - from.at) / (to.at - from.at).length()
+  Term { text: "line({from.text}, {to.text})", shape: :line(from.at, direction) }
+}
+
+fn Designer.circle(edit self) -> Term {
+  (from, to) = @two_spots()
+  radius = (to.at - from.at).length()
+  if @rng.chance(0.5) {
+    return Term { text: "circle({from.text}, {to.text})", shape: :circle(from.at, radius) }
+  }
+
+  center = @spot()
+  Term { text: "circle({center.text}, {from.text}, {to.text})", shape: :circle(center.at, radius) }
+}
+
+fn Designer.curve(edit self) -> Term {
+  named = @pick(@scope)
+  if named.shape is not :point(_) { return named }
+  if @rng.chance(0.5) { @line() } else { @circle() }
+}
+
+fn Designer.wish(edit self) -> (Text, Wish) {
+  (a, b) = @two_spots()
+  match @rng.below(6) {
+    0 => ("", :only)
+    1 => (", nearest({a.text})", :nearest(a.at))
+    2 => (", farthest({a.text})", :farthest(a.at))
+    3 => (", other_than({a.text})", :other_than(a.at))
+    4 => (", left_of({a.text}, {b.text})", :left_of(a.at, b.at))
+    else => (", right_of({a.text}, {b.text})", :right_of(a.at, b.at))
+  }
+}
+
+fn Designer.assign(edit self, term: Term) {
+  is_call = term.text.ends_with(")")
+  start = if is_call and @rng.chance(0.2) { "{unused}" } else { "{@name(term.shape)} = " }
+  @source += "{start}{term.text}\n"
+}
+
+fn Designer.cross(edit self) {
+  (first, second) = (@curve(), @curve())
+  (choice, wish) = @wish()
+  text = "cross({first.text}, {second.text}{choice})"
+  match judge(first.shape, second.shape, wish) {
+    :refused(message) => @source += "{bad}{text} # {message}\n"
+    :found(point) => {
+      // Any later statement would be unclear, if this point were very near another.
+      for other in @spots() { _ = are_apart(point, other.at) }
+      @assign(Term { text, shape: :point(point) })
+    }
+  }
+}
+
+fn Designer.mark(edit self) {
+  if @rng.chance(0.5) and @curve() is Term { text, shape: :line(origin, direction) } {
+    @source += "mark {text}\n"
+    return @marked.push(whole_line(origin, origin + direction))
+  }
+
+  (from, to) = @two_spots()
+  next = @spot()
+  goes_on = are_apart(to.at, next.at) and @rng.chance(0.3)
+  @source += "mark {from.text}, {to.text}{if goes_on { ", {next.text}" } else { "" }}\n"
+  @marked.push(Stroke { from: from.at, to: to.at })
+  if goes_on { @marked.push(Stroke { from: to.at, to: next.at }) }
+}
+
+// A statement that's unclear to the model is left out.
+fn Designer.write(edit self, statements: Int) {
+  for _ in 0..statements {
+    {
+      match @rng.below(8) {
+        0 => @assign(@curve())
+        1 | 2 => @mark()
+        else => @cross()
+      }
+    } catch Unclear(_) {}
+  }
+}
+
+fn Designer.new(seed: u64) -> Designer {
+  var designer = Designer { rng: random.new(seed) }
+  (tile, sides) = designer.pick([("square", 4), ("hexagon", 6)])
+  corners = outline(sides).map(corner => designer.name(:point(corner)))
+  designer.source = "tile {tile} {corners.join(", ")}\n"
+  designer.write(40)
+  designer
+}
+
+// A shape has the first name that the designer gave it, or else the next number that isn't taken.
+fn check_labels(paper: Paper, named: [Term]) {
+  var taken = Set.of(named.map(term => term.text))
+  for label, drawn in paper.drawn {
+    if named.first_where(term => term.shape.is_same(drawn)) is some(term) {
+      expect label == term.text
+      continue
+    }
+
+    letter = match drawn {
+      :point(_) => "P"
+      :line(_, _) => "L"
+      :circle(_, _) => "C"
+    }
+
+    var number = 1
+    while taken.has("{letter}{number}") { number += 1 }
+    expect label == "{letter}{number}"
+    taken.add(label)
+  }
+}
+
+test "a random design gives the model's pattern, under the designer's names" (
+  seed: u64,
+  side: Side,
+) {
+  designer = Designer(seed)
+  paper = check_design(designer.source, side)
+  check_painted(paper, designer.marked)
+  check_labels(paper, designer.scope)
+}
+
+test "a bad crossing stops a random design at its line" (seed: u64) {
+  var designer = Designer(seed)
+  lines = designer.source.lines().map(line => "{line}")
+  bad_lines = List.filled_by(lines.size, at => at).filter(at => lines[at].starts_with(bad))
+  for at in designer.rng.sample(bad_lines, 4) {
+    var spoiled = copy lines
+    spoiled[at] = lines[at].trim_prefix(bad)
+    expect instructions_for(spoiled.join("\n"), 1) fails Mistake { site, message, .. }
+      and site.line == at + 1
+      and lines[at].ends_with(" # {message}")
+  }
+}
+
+test "without symmetry, unused constructions don't change the instructions" (seed: u64) {
+  source = Designer(seed).source
+  expect instructions_for(source.replace(unused, ""), 150) == instructions_for(source, 150)
+}
