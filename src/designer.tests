@@ -2,7 +2,7 @@
 // what they should give.
 import random
 import ./apprentice { Drawn, Paper, Stroke, Vec, outline }
-import ./pattern { check_painted, whole_line }
+import ./pattern { check_painted, reflected, repeated, whole_line }
 import ./scale { Side }
 import ./sketch { Unclear, Wish, are_apart, judge }
 import ./syntax { Mistake }
@@ -22,6 +22,7 @@ type Designer {
   source: Text = "",
   scope: List<Term> = [],
   marked: List<Stroke> = [],
+  procedures: List<Text> = [],
 }
 
 fn Designer.pick<T: Copy>(edit self, items: [T]) -> T {
@@ -125,25 +126,87 @@ fn Designer.mark(edit self) {
   if goes_on { @marked.push(Stroke { from: to.at, to: next.at }) }
 }
 
-// A statement that's unclear to the model is left out.
-fn Designer.write(edit self, statements: Int) {
+// Writes a block, whose names end with it, and returns what it marks.
+fn Designer.block(edit self, heading: Str, max_copies: Int) -> List<Stroke> {
+  (names, marks) = (@scope.size, @marked.size)
+  @source += "{heading} \{\n"
+  @write(6, max_copies)
+  @source += "}\n"
+  @scope.truncate(names)
+  @marked.split_off(marks)
+}
+
+fn Designer.reflect(edit self, max_copies: Int) {
+  Term { text, shape: :line(origin, direction) } = @curve() else return
+  motif = @block("reflect across {text}", max_copies / 2)
+  @marked.append(reflected(motif, origin, origin + direction))
+}
+
+// `turnN(O, P)` turns P around O by an Nth of a circle. Some go clockwise, and some don't.
+const turns = `
+  procedure halfway(O, P, Q) { return cross(bisector(P, Q), circle(O, P), nearest(P)) }
+  procedure turn2(O, P) { return cross(line(O, P), circle(O, P), other_than(P)) }
+  procedure turn3(O, P) { return turn6(O, turn6(O, P)) }
+  procedure turn4(O, P) { return cross(bisector(P, turn2(O, P)), circle(O, P), left_of(O, P)) }
+  procedure turn5(O, P) { return next_around(O, P, turn10(O, P)) }
+  procedure turn6(O, P) { return cross(circle(O, P), circle(P, O), right_of(O, P)) }
+  procedure turn8(O, P) { return halfway(O, P, turn4(O, P)) }
+  procedure turn10(O, P) {
+    H = midpoint(O, turn4(O, P))
+    G = cross(circle(H, P), line(O, H), nearest(O))
+    return cross(circle(O, P), circle(P, O, G), left_of(O, P))
+  }
+  procedure turn12(O, P) { return halfway(O, P, turn6(O, P)) }
+  `
+
+fn Designer.repeat(edit self, max_copies: Int) {
+  count = @pick([2, 3, 4, 5, 6, 8, 10, 12].filter(copies => copies <= max_copies))
+  (center, from) = @two_spots()
+  to = "turn{count}({center.text}, {from.text})"
+  motif = @block("repeat {count} around {center.text} from {from.text} to {to}", max_copies / count)
+  @marked.append(repeated(motif, count, center.at))
+}
+
+// Defines a procedure of two points and a curve, and calls it. Its names may be the caller's too.
+fn Designer.call(edit self, max_copies: Int) {
+  (a, b) = @two_spots()
+  curve = @curve()
+  (outer_source, outer_scope) = (replace(edit @source, ""), replace(edit @scope, []))
+  parameters = [Drawn.point(a.at), :point(b.at), curve.shape].map(shape => @name(shape))
+  @write(8, max_copies)
+  results = [@pick(@scope), @scope[@scope.size - 1]]
+  procedure = "part{@procedures.size}"
+  ending = "return {results.map(term => term.text).join(", ")}"
+  @procedures.push("procedure {procedure}({parameters.join(", ")}) \{\n{@source}{ending}\n}\n")
+
+  (@source, @scope) = (outer_source, outer_scope)
+  names = results.map(term => @name(term.shape))
+  @source += "{names.join(", ")} = {procedure}({a.text}, {b.text}, {curve.text})\n"
+}
+
+// Symmetries make at most `max_copies` of any mark. A statement that's unclear is left out.
+fn Designer.write(edit self, statements: Int, max_copies: Int) {
   for _ in 0..statements {
     {
-      match @rng.below(8) {
-        0 => @assign(@curve())
-        1 | 2 => @mark()
+      match @rng.below(24) {
+        0 => @call(max_copies)
+        1 | 2 if max_copies > 1 => @reflect(max_copies)
+        3 if max_copies > 1 => @repeat(max_copies)
+        4..=6 => @assign(@curve())
+        7..=11 => @mark()
         else => @cross()
       }
     } catch Unclear(_) {}
   }
 }
 
-fn Designer.new(seed: u64) -> Designer {
+fn Designer.new(seed: u64, max_copies: Int = 16) -> Designer {
   var designer = Designer { rng: random.new(seed) }
   (tile, sides) = designer.pick([("square", 4), ("hexagon", 6)])
   corners = outline(sides).map(corner => designer.name(:point(corner)))
   designer.source = "tile {tile} {corners.join(", ")}\n"
-  designer.write(40)
+  designer.write(40, max_copies)
+  designer.source += designer.procedures.join("") + turns
   designer
 }
 
@@ -193,6 +256,6 @@ test "a bad crossing stops a random design at its line" (seed: u64) {
 }
 
 test "without symmetry, unused constructions don't change the instructions" (seed: u64) {
-  source = Designer(seed).source
+  source = Designer(seed, max_copies: 1).source
   expect instructions_for(source.replace(unused, ""), 150) == instructions_for(source, 150)
 }
