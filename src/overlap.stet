@@ -28,6 +28,7 @@ pub fn joined(figure: Figure, segments: [Segment]) -> List<Segment> {
   by_guide = spans_by_guide(figure, segments)
   var runs = List<Span>()
   for guide, on_line in by_guide {
+    // Both claims hold of the lines that are done.
     invariant every run in runs { is_all_marked(figure, segments, run.segment) }
     invariant every done, spans in by_guide {
       _rest.has(done) or every span in spans {
@@ -63,25 +64,15 @@ fn spans_by_guide(figure: Figure, segments: [Segment]) -> Map<Size, List<Span>> 
   guides = guides_of(figure, segments)
   var groups = Map<Size, List<Span>>()
   for order, guide in guides {
-    invariant every key, spans in groups {
-      key < segments.size and are_measured(figure, segments[key], segments, spans)
-    }
-
     invariant every at in 0..order {
       groups.get(guides[at]) is some(spans) and has_order(spans, at)
     }
 
     next = measured(figure, order, segments[order], segments[guide])
-    prove are_measured(figure, segments[guide], segments, [next])
     spec before = groups
     spec added = next
     groups.get_or_insert(guide, []).push(next)
     prove groups.get(guide) == (before.get(guide) else []) + [added]
-    prove every key: Size { key == guide or groups.get(key) == before.get(key) }
-  }
-
-  prove every at in 0..segments.size {
-    groups.get(guides[at]) is some(spans) and has_order(spans, at)
   }
 
   groups

@@ -74,10 +74,7 @@ pub fn Real.sign(self) -> Sign {
   bits = @scaled.magnitude.bit_length()
   proof big.power_of_two_is_monotonic(min(bits, noise_bits), noise_bits)
   proof big.power_of_two_is_monotonic(min(bits, certain_bits), certain_bits)
-  proof big.power_of_two_is_monotonic(noise_bits, max(bits - 1, noise_bits))
   proof big.power_of_two_is_monotonic(certain_bits, max(bits - 1, certain_bits))
-  proof shift_is_power(noise_bits)
-  proof shift_is_power(certain_bits)
 
   if bits <= noise_bits { return :zero }
   if bits <= certain_bits { fail TooClose {} }

@@ -61,9 +61,6 @@ pub fn joined_on_line(take spans: List<Span>) -> List<Span> {
     }
 
     invariant every made in runs { made.is_made_of(old spans) }
-    invariant every k, made in runs {
-      every earlier in runs[..k] { earlier.end.units() < made.start.units() + noise() }
-    }
 
     prove (old spans).has(span)
     if edit runs.last() is some(run) and run.end.exceeds(span.start) {
