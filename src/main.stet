@@ -47,6 +47,7 @@ fn main() -> u8 {
   claim before io.with_stdout(_) { interpreter.construct returned _ and run returned _ }
   claim never uses Stdout except [io.with_stdout, cli.read, cli.report]
   claim if run failed _ { result != 0 }
+  claim after run(_) returned _ { io.with_stdout called }
 
   options = cli.read<Options>("girih") catch e { return cli.report(e) }
   output = run(options) catch failure {
