@@ -1,13 +1,16 @@
 // Follows the printed instructions as an apprentice would, and checks the workshop's rules on the
 // way. It reads only the text, and has its own geometry.
 
+// Positions that are closer than this, in sides of the tile, are the same to the apprentice.
+const hair = 1e-9
+
 pub data Vec { x: F64, y: F64 }
 pub Vec is vector
 
 pub fn Vec.dot(self, other: Vec) -> F64 { @x * other.x + @y * other.y }
 pub fn Vec.left(self) -> Vec { Vec { x: -@y, y: @x } }
 pub fn Vec.length(self) -> F64 { @x.hypot(@y) }
-pub fn Vec.is_at(self, other: Vec) -> Bool { (self - other).length() < 1e-7 }
+pub fn Vec.is_at(self, other: Vec) -> Bool { (self - other).length() < hair }
 
 pub data Stroke { from: Vec, to: Vec }
 
@@ -21,7 +24,7 @@ pub fn Stroke.overlaps(self, other: Stroke) -> Bool {
   direction = (@to - @from) / length
   line = Drawn.line(@from, direction)
   (a, b) = ((other.from - @from).dot(direction), (other.to - @from).dot(direction))
-  line.has(other.from) and line.has(other.to) and max(a, b) > 1e-7 and min(a, b) < length - 1e-7
+  line.has(other.from) and line.has(other.to) and max(a, b) > hair and min(a, b) < length - hair
 }
 
 // Walks around a tile whose side is 1.
@@ -41,7 +44,7 @@ pub fn Drawn.is_same(self, other: Drawn) -> Bool {
   match (self, other) {
     (:point(a), :point(b)) => a.is_at(b)
     (:line(_, _), :line(origin, direction)) => @has(origin) and @has(origin + direction)
-    (:circle(a, r), :circle(b, s)) => a.is_at(b) and r.is_near(s, 1e-7)
+    (:circle(a, r), :circle(b, s)) => a.is_at(b) and r.is_near(s, hair)
     else => false
   }
 }
@@ -49,8 +52,8 @@ pub fn Drawn.is_same(self, other: Drawn) -> Bool {
 fn Drawn.has(self, point: Vec) -> Bool {
   match self {
     :point(_) => false
-    :line(origin, direction) => (point - origin).dot(direction.left()).abs() < 1e-7
-    :circle(center, radius) => (point - center).length().is_near(radius, 1e-7)
+    :line(origin, direction) => (point - origin).dot(direction.left()).abs() < hair
+    :circle(center, radius) => (point - center).length().is_near(radius, hair)
   }
 }
 

@@ -232,14 +232,19 @@ fn check_labels(paper: Paper, named: [Term]) {
   }
 }
 
-test "a random design gives the model's pattern, under the designer's names" (
-  seed: u64,
-  side: Side,
-) {
+fn check_random_design(seed: u64, side: Side) {
   designer = Designer(seed)
   paper = check_design(designer.source, side)
   check_painted(paper, designer.marked)
   check_labels(paper, designer.scope)
+}
+
+test "a random design gives the model's pattern, under its own names" (seed: u64, side: Side) {
+  check_random_design(seed, side)
+}
+
+test "two circles whose radii differ by 6e-8 of a side are both drawn" {
+  check_random_design(12_884_902_042, 0.000001)
 }
 
 test "a bad crossing stops a random design at its line" (seed: u64) {
