@@ -87,16 +87,36 @@ mark X, Y
 **Proved,** of the plan that the instructions are printed from:
 - Every step and segment uses only what earlier steps made.
 - Whatever a step makes is used by a later step, or is the end of a segment.
-- Once shapes have been found to coincide, only one of them is constructed, and no two segments
-  join the same two points. Finding which shapes coincide is only tested.
-- Dropping repeated segments loses none and invents none.
+- Each step is one that the run made, with the same tool and the same inputs, except that a shape may
+  stand in for one that it was merged with.
+- Of the shapes that were merged, only one is constructed.
+- It lists the segments that it's given and no others, and no two of them join the same two points.
 
-It's also proved that a crossing is chosen only if it fits the choice and no other one that was
-found does. Finding the crossings, and judging whether one fits, are only tested.
+**Proved,** of the stages before it:
+
+| Stage | What's proved | Where the proof stops |
+|-|-|-|
+| Comparing | A difference below about 1e-50 is zero, one above about 1e-30 has its true sign, and one in between is refused. | How large rounding errors get. |
+| Choosing | A crossing is chosen just when it alone fits, unless a comparison is too close to tell. Otherwise the refusal says whether none fits or several do. Each choice compares the right distances or sides. | Finding the crossings, and measuring those distances. |
+| Drawing | The shape that the run records for a step is the corner, the line or the circle that the step describes, or a crossing of its two curves. | Working out those shapes. |
+| Merging | A shape is only merged into an earlier one that it coincides with. Shapes that are kept don't coincide, if the search's index files them near each other. | Judging whether two shapes coincide, and that the index files such shapes together. |
+| Symmetry | Dropping a symmetry's repeated marks loses none and invents none. | Making the copies. |
+| Joining | Each trimmed segment lies within a joined one, and a joined one passes only where a trimmed one does, both to within 1e-50. | Measuring along a line. That no stretch gets two coats is proved only for one line's segments at a time. |
+| Printing | Steps or a picture are printed just when the run succeeds. A run that fails doesn't exit with 0. | What's printed, and that a refused crossing fails the whole run. |
+
+The proofs are about calls that finish, so they don't rule out a crash. Passing one stage's results to
+the next is only tested.
 
 **Checked on every run:** each point that's constructed for a copy lands where the symmetry puts it,
 and each repeat closes its circle.
 
-**Only tested:** the geometry, trimming, joining overlaps, the language and the printed text. A
-simulated apprentice follows the text of the examples and of generated designs, and has to reach the
-printed coordinates. For generated designs, it also has to paint just what a separate model does.
+**Only tested:** the last column above, trimming, the language, the labels, and that the steps are the
+same at every size.
+- A simulated apprentice follows the printed text, and has to reach the printed coordinates. The
+  picture has to show just what it drew and painted, and the steps have to be those for a size of 1.
+  That's done for the examples and for generated designs, at sizes from the smallest to the largest.
+- Generated designs have chosen crossings, unused constructions, nested procedures and symmetries,
+  and names such as P1 and L1. They have to paint just what a separate model does, and a bad crossing
+  that's put into one has to stop the run at its line.
+- The apprentice and the model see only to 1e-9 of a side, and generated designs avoid near misses.
+  Those have only hand-written tests.
