@@ -26,6 +26,13 @@ test "what's marked off the tile costs no steps" {
   expect instructions_for(star6 + off_tile, 1) == instructions_for(star6, 1)
 }
 
+test "a symmetry doesn't revive a dead end" {
+  tile = "tile square A, B, C, D\n"
+  dead_end = "midpoint(midpoint(A, B), midpoint(C, D))\n"
+  pattern = `O = cross(line(A, C), line(B, D))  reflect across line(A, C) { mark O, B }`
+  expect instructions_for(tile + dead_end + pattern, 1) == instructions_for(tile + pattern, 1)
+}
+
 test "a design with no marks has no steps" {
   expect instructions_for("tile square A, B, C, D", 1).ends_with("Segments (0)\n\nSteps (0)\n")
 }
