@@ -200,12 +200,12 @@ fn Designer.write(edit self, statements: Int, max_copies: Int) {
   }
 }
 
-fn Designer.new(seed: u64, max_copies: Int = 16) -> Designer {
+fn Designer.new(seed: u64) -> Designer {
   var designer = Designer { rng: random.new(seed) }
   (tile, sides) = designer.pick([("square", 4), ("hexagon", 6)])
   corners = outline(sides).map(corner => designer.name(:point(corner)))
   designer.source = "tile {tile} {corners.join(", ")}\n"
-  designer.write(40, max_copies)
+  designer.write(40, max_copies: 16)
   designer.source += designer.procedures.join("") + turns
   designer
 }
@@ -260,7 +260,7 @@ test "a bad crossing stops a random design at its line" (seed: u64) {
   }
 }
 
-test "without symmetry, unused constructions don't change the instructions" (seed: u64) {
-  source = Designer(seed, max_copies: 1).source
+test "unused constructions don't change the instructions" (seed: u64) {
+  source = Designer(seed).source
   expect instructions_for(source.replace(unused, ""), 150) == instructions_for(source, 150)
 }

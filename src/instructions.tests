@@ -81,6 +81,13 @@ type Layers = List<Layer> where it.size <= 3
 
 type Model { corners: List<Vec>, source: Text = "", strokes: List<Stroke> = [] }
 
+fn Model.new(is_square: Bool, first: Pair, layers: Layers) -> Model {
+  var model = Model { corners: outline(if is_square { 4 } else { 6 }) }
+  model.apply(:segment(first))
+  for layer in layers { model.apply(layer) }
+  model
+}
+
 fn Model.point(self, pick: Pick) -> Vec {
   match pick {
     4 => @corners[@corners.size / 2] / 2
@@ -123,7 +130,7 @@ fn Model.repeat(edit self, count: Int, center: Vec, turn: Str) {
   @strokes = repeated(@strokes, count, center)
 }
 
-fn Model.design(self) -> Text {
+fn Model.design(self, preamble: Str = "") -> Text {
   (tile, opposite) = if @corners.size == 4 {
     ("square A, B, C, D", "C")
   } else {
@@ -133,6 +140,7 @@ fn Model.design(self) -> Text {
   """
     tile {tile}
     procedure apex(P, Q) \{ return cross(circle(P, Q), circle(Q, P), right_of(P, Q)) }
+    {preamble}
     O = midpoint(A, {opposite})
     M = midpoint(A, B)
     X = apex(A, B)
@@ -146,9 +154,27 @@ test "the apprentice paints just what the model does" (
   layers: Layers,
   side: Side,
 ) {
-  var model = Model { corners: outline(if is_square { 4 } else { 6 }) }
-  model.apply(:segment(first))
-  for layer in layers { model.apply(layer) }
-
+  model = Model(is_square, first, layers)
   check_painted(check_design(model.design(), side), model.strokes)
+}
+
+// These reach the model's points and many of their images, in other ways and before it does. What
+// they mark is off the tile.
+const dead_ends = `
+  procedure wander(P, Q, R) {
+    inside = apex(Q, P)
+    outside = apex(P, Q)
+    cross(line(inside, outside), line(P, Q))
+    midpoint(midpoint(P, Q), midpoint(Q, R))
+    reflect across line(inside, outside) { mark outside, apex(P, outside) }
+  }
+  cross(bisector(A, B), bisector(B, C))
+  wander(B, C, D)
+  wander(C, D, A)
+  wander(A, B, C)
+  `
+
+test "dead ends don't change the instructions" (is_square: Bool, first: Pair, layers: Layers) {
+  model = Model(is_square, first, layers)
+  expect instructions_for(model.design(dead_ends), 1) == instructions_for(model.design(), 1)
 }
