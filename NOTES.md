@@ -24,7 +24,8 @@
 - A mark along an edge is kept. One that touches the tile at a single point is dropped.
 - A step is needed if a painted segment depends on it. There's no search for a shorter construction.
   If the pattern reaches a shape in two ways, the instructions give the first.
-- A symmetry reuses any image that's already constructed, which makes that construction needed.
+- A symmetry builds its copies only from the corners, and from what its own marks and its mirror or
+  turn were constructed from. So an unused construction changes no step, though it may lend a name.
 - Positions within about 1e-50 of a side coincide, and those more than about 1e-30 apart don't. In
   between, the run stops. A construction that doubles its rounding error some 150 times gets there.
 - Curves that cut less than about 1e-30 into each other stop the run too, unless their crossings are

@@ -4,6 +4,7 @@ import ./figure { Figure }
 import ./geometry { Circle, Line, Point }
 import ./real { TooClose }
 import ./step { Id, Segment }
+import ./stock { Stock }
 
 // Leaves `pivot` where it is, and takes `from` to `to`.
 pub type Motion { pivot: Id, from: Id, to: Id, before: Line, after: Line, is_mirrored: Bool }
@@ -20,29 +21,39 @@ pub fn Motion.turn(figure: Figure, pivot: Id, from: Id, to: Id) -> Motion {
 }
 
 // Constructs a point's image in at most three steps, however long the point itself took.
-pub fn Motion.point_image(self, edit figure: Figure, point: Id) -> Id {
-  if @find_image(figure, point) is some(image) { return image }
+pub fn Motion.point_image(self, edit figure: Figure, edit stock: Stock, point: Id) -> Id {
+  if @find_image(figure, stock, point) is some(image) { return image }
 
-  if figure.steps[point].action is :crossing(first, second)
-      and @find_image(figure, first) is some(first_image)
-      and @find_image(figure, second) is some(second_image) {
-    return @cross_at_image(edit figure, first_image, second_image, point)
+  image = if figure.steps[point].action is :crossing(first, second)
+      and @find_image(figure, stock, first) is some(first_image)
+      and @find_image(figure, stock, second) is some(second_image) {
+    @cross_at_image(edit figure, first_image, second_image, point)
+  } else {
+    @carry(edit figure, point)
   }
 
-  @carry(edit figure, point)
+  stock.add(figure, image)
+  image
 }
 
-pub fn Motion.segment_image(self, edit figure: Figure, segment: Segment) -> Segment {
+pub fn Motion.segment_image(
+  self,
+  edit figure: Figure,
+  edit stock: Stock,
+  segment: Segment,
+) -> Segment {
   Segment {
-    from: @point_image(edit figure, segment.from),
-    to: @point_image(edit figure, segment.to),
+    from: @point_image(edit figure, edit stock, segment.from),
+    to: @point_image(edit figure, edit stock, segment.to),
   }
 }
 
-pub fn Motion.line_image(self, edit figure: Figure, line: Id) -> Id {
-  if @find_image(figure, line) is some(image) { return image }
-  through = @segment_image(edit figure, figure.line_points(line))
-  figure.draw_line(through.from, through.to)
+pub fn Motion.line_image(self, edit figure: Figure, edit stock: Stock, line: Id) -> Id {
+  if @find_image(figure, stock, line) is some(image) { return image }
+  through = @segment_image(edit figure, edit stock, figure.line_points(line))
+  image = figure.draw_line(through.from, through.to)
+  stock.add(figure, image)
+  image
 }
 
 fn Motion.moved(self, point: Point) -> Point {
@@ -50,8 +61,8 @@ fn Motion.moved(self, point: Point) -> Point {
   @after.point_at(@before.along(point), if @is_mirrored { leftward.negated() } else { leftward })
 }
 
-// Returns the image of a shape, if that has been constructed already.
-fn Motion.find_image(self, figure: Figure, id: Id) -> Id? {
+// Returns the image of a shape, if that's in stock.
+fn Motion.find_image(self, figure: Figure, stock: Stock, id: Id) -> Id? {
   image: Shape = match figure.shape(id) {
     :point(point) => :point(@moved(point))
     :curve(:line(line)) =>
@@ -59,7 +70,7 @@ fn Motion.find_image(self, figure: Figure, id: Id) -> Id? {
     :curve(:circle(circle)) => :curve(:circle(Circle { ..circle, center: @moved(circle.center) }))
   }
 
-  figure.atlas.find(image)
+  stock.find(figure, image)
 }
 
 // Constructs a point's image from its distances to `pivot` and `from`. It can't be either of those.

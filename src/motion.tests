@@ -9,12 +9,13 @@ test "an image that doesn't land where the symmetry puts it stops the run" {
   expect motion.cross_at_image(edit figure, right, top, 1) fails TooClose {}
 }
 
-test "a line's image that's already there costs no steps" {
+test "a line's image that's in stock costs no steps" {
   var figure = Figure(:square)
   (bottom, left) = (figure.draw_line(0, 1), figure.draw_line(3, 0))
   steps_before = figure.steps.size
   motion = Motion.reflection(figure, 0, 2)
-  expect motion.line_image(edit figure, bottom) == left
+  var stock = Stock(figure, [bottom, left])
+  expect motion.line_image(edit figure, edit stock, bottom) == left
   expect figure.steps.size == steps_before
 }
 

@@ -3,12 +3,14 @@
 import ./figure { Figure }
 import ./motion { Motion }
 import ./step { Id, Segment }
+import ./stock { Stock }
 import ./trim { Mark }
 
 // Returns the motif's marks and their images in the line through the mirror's ends.
 pub fn reflect(edit figure: Figure, motif: [Mark], mirror: Segment) -> List<Mark> {
   motion = Motion.reflection(figure, mirror.from, mirror.to)
-  images = moved(edit figure, motif, motion)
+  var stock = Stock(figure, ids_in(motif) + [mirror.from, mirror.to])
+  images = moved(edit figure, edit stock, motif, motion)
   distinct_marks(figure, motif + images)
 }
 
@@ -29,12 +31,16 @@ pub fn BadTurn.text(self) -> Text {
 // Returns the motif's marks and their images all the way around the center.
 pub fn repeat(edit figure: Figure, motif: [Mark], around: Repeat) -> List<Mark> {
   var marks = copy motif
-  for turn in around.turns(edit figure) { marks.append(moved(edit figure, motif, turn)) }
+  var stock = Stock(figure, ids_in(motif) + [around.center, around.from, around.to])
+  for turn in around.turns(edit figure, edit stock) {
+    marks.append(moved(edit figure, edit stock, motif, turn))
+  }
+
   distinct_marks(figure, marks)
 }
 
 // Steps the compass around the circle, and returns the turn from the start to each other stop.
-fn Repeat.turns(self, edit figure: Figure) -> List<Motion> {
+fn Repeat.turns(self, edit figure: Figure, edit stock: Stock) -> List<Motion> {
   degrees = figure.line_through(@center, @from).degrees_to(figure.line_through(@center, @to))
   center = figure.point(@center)
   arm = center.distance_to(figure.point(@from))
@@ -46,7 +52,7 @@ fn Repeat.turns(self, edit figure: Figure) -> List<Motion> {
   var turns = List<Motion>(), stop = @to
   for _ in 1..@count {
     turn = Motion.turn(figure, @center, @from, stop)
-    stop = turn.point_image(edit figure, @to)
+    stop = turn.point_image(edit figure, edit stock, @to)
     turns.push(turn)
   }
 
@@ -92,9 +98,16 @@ fn distinct_marks(figure: Figure, marks: [Mark]) -> List<Mark> {
   firsts.values()
 }
 
-fn moved(edit figure: Figure, motif: [Mark], motion: Motion) -> List<Mark> {
+fn ids_in(motif: [Mark]) -> List<Id> {
+  motif.flat_map(mark => match mark {
+    :segment(Segment { from, to }) => [from, to]
+    :line(line) => [line]
+  })
+}
+
+fn moved(edit figure: Figure, edit stock: Stock, motif: [Mark], motion: Motion) -> List<Mark> {
   motif.map(mark => match mark {
-    :segment(segment) => Mark.segment(motion.segment_image(edit figure, segment))
-    :line(line) => Mark.line(motion.line_image(edit figure, line))
+    :segment(segment) => Mark.segment(motion.segment_image(edit figure, edit stock, segment))
+    :line(line) => Mark.line(motion.line_image(edit figure, edit stock, line))
   })
 }
