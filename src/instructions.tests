@@ -33,6 +33,16 @@ test "a symmetry doesn't revive a dead end" {
   expect instructions_for(tile + dead_end + pattern, 1) == instructions_for(tile + pattern, 1)
 }
 
+test "a segment that's marked twice is constructed in the first way" {
+  once = """
+    tile square A, B, C, D
+    X = cross(line(A, C), circle(A, B), nearest(C))
+    Y = cross(bisector(B, D), circle(A, D), nearest(C))
+    mark X, C
+    """
+  expect instructions_for("{once}\nmark Y, C", 1) == instructions_for(once, 1)
+}
+
 test "a design with no marks has no steps" {
   expect instructions_for("tile square A, B, C, D", 1).ends_with("Segments (0)\n\nSteps (0)\n")
 }
