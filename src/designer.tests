@@ -264,3 +264,13 @@ test "unused constructions don't change the instructions" (seed: u64) {
   source = Designer(seed).source
   expect instructions_for(source.replace(unused, ""), 150) == instructions_for(source, 150)
 }
+
+// Two half turns bring a point back to where it was, with other rounding errors.
+test "marking a segment again, by a longer way, doesn't change the instructions" (seed: u64) {
+  var designer = Designer(seed)
+  (from, to) = designer.two_spots() catch Unclear(_) { return }
+  once = "{designer.source}\nmark {from.text}, {to.text}\n"
+  ends = designer.pick([[from.text, to.text], [to.text, from.text]])
+  again = [0, 1].map(at => "turn2({ends[1 - at]}, turn2({ends[1 - at]}, {ends[at]}))")
+  expect instructions_for("{once}mark {again.join(", ")}", 150) == instructions_for(once, 150)
+}
