@@ -99,7 +99,7 @@ mark X, Y
 | Comparing | A difference below about 1e-50 is zero, one above about 1e-30 has its true sign, and one in between is refused. | How large rounding errors get. |
 | Choosing | A crossing is chosen just when it alone fits, unless a comparison is too close to tell. Otherwise the refusal says whether none fits or several do. Each choice compares the right distances or sides. | Finding the crossings, and measuring those distances. |
 | Drawing | The shape that the run records for a step is the corner, the line or the circle that the step describes, or a crossing of its two curves. | Working out those shapes. |
-| Merging | A shape is only merged into an earlier one that it coincides with. Shapes that are kept don't coincide, if the search's index files them near each other. | Judging whether two shapes coincide, and that the index files such shapes together. |
+| Merging | A shape is only merged into an earlier one that it coincides with. Shapes that are kept don't coincide, if the search's index files them near each other. Segments that end at one point all get the first of those ends. | Judging whether two shapes coincide, and that the index files such shapes together. |
 | Symmetry | Dropping a symmetry's repeated marks loses none and invents none. | Making the copies. |
 | Joining | Each trimmed segment lies within a joined one, and a joined one passes only where a trimmed one does, both to within 1e-50. | Measuring along a line. That no stretch gets two coats is proved only for one line's segments at a time. |
 | Printing | Steps or a picture are printed just when the run succeeds. A run that fails doesn't exit with 0. | What's printed, and that a refused crossing fails the whole run. |

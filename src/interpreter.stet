@@ -3,6 +3,7 @@ part expressions, procedures
 
 import ./choice { BadCrossing, Choice }
 import ./figure { Figure, SamePoint }
+import ./merge { with_first_ends }
 import ./overlap
 import ./plan { Plan }
 import ./real { TooClose }
@@ -46,7 +47,11 @@ pub fn construct(design: Design) -> Construction {
   Construction { figure: run.figure, trimmed, names }
 }
 
-pub fn Construction.plan(self) -> Plan { Plan(@figure, overlap.joined(@figure, @trimmed)) }
+pub fn Construction.plan(self) -> Plan {
+  // Joining keeps just one of the ends at a point, and would choose it by its rounding error.
+  segments = with_first_ends(@trimmed, @figure.atlas.originals)
+  Plan(@figure, overlap.joined(@figure, segments))
+}
 
 // Words each failure for the designer, and says where it happened.
 fn at_site<T>(

@@ -1,6 +1,8 @@
 // Treats shapes that coincide as one. `originals` gives the id that each id is merged into.
+import ./prune { ends_of }
 import ./step {
   Action, Id, Segment, Step, can_be_followed, each_listed_once, each_made_once, is_listed, is_made,
+  is_used,
 }
 
 // The two steps use the same tool in the same way, and differ only in that each id is merged.
@@ -84,4 +86,41 @@ pub fn merged_segments(segments: [Segment], originals: [Id]) -> List<Segment> {
   }
 
   merged
+}
+
+// Where several ends are at one point, replaces them all with the one that was constructed first.
+pub fn with_first_ends(segments: [Segment], originals: [Id]) -> List<Segment> {
+  claim result.size == segments.size
+  claim every at, segment in segments {
+    is_first_end(result[at].from, segment.from, segments, originals)
+      and is_first_end(result[at].to, segment.to, segments, originals)
+  }
+
+  ends = ends_of(segments)
+  var firsts = Map<Id, Id>()
+  for end in ends {
+    invariant every original, id in firsts { ends.has(id) and originals.get(id) == original }
+    invariant every done in ends {
+      _rest.has(done) or (firsts.get(originals[done]) is some(id) and id <= done)
+    }
+
+    edit first = firsts.get_or_insert(originals[end], end)
+    first = min(first, end)
+  }
+
+  segments.map(segment => Segment {
+    from: firsts[originals[segment.from]],
+    to: firsts[originals[segment.to]],
+  })
+}
+
+// `first` is an end of a segment, it's at the same point as `end`, and no earlier end is.
+spec fn is_first_end(first: Id, end: Id, segments: [Segment], originals: [Id]) -> Bool {
+  is_used(first, [], segments)
+    and originals.get(first) == originals.get(end)
+    and every segment in segments {
+      every other in [segment.from, segment.to] {
+        if originals.get(other) == originals.get(end) { first <= other }
+      }
+    }
 }
