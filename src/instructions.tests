@@ -43,6 +43,12 @@ test "a segment that's marked twice is constructed in the first way" {
   expect instructions_for("{once}\nmark Y, C", 1) == instructions_for(once, 1)
 }
 
+test "a corner that a design comes upon isn't constructed" {
+  tile = "tile square A, B, C, D\n"
+  expect instructions_for(tile + "mark A, cross(circle(B, A), circle(D, A), other_than(A))", 1)
+    == instructions_for(tile + "mark A, C", 1)
+}
+
 test "a design with no marks has no steps" {
   expect instructions_for("tile square A, B, C, D", 1).ends_with("Segments (0)\n\nSteps (0)\n")
 }
