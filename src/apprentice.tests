@@ -139,7 +139,9 @@ fn Paper.construct(edit self, words: [Str]) -> Drawn {
   match words {
     ["Mark", _, "at", "the", "tile's", a, b, ..] => :point(@corner("{a} {b}"))
     ["Mark", _, "at", "the", which, ..] => {
-      :point(crossing(@find(words[words.size - 5]), @find(words[words.size - 3]), which))
+      point = crossing(@find(words[words.size - 5]), @find(words[words.size - 3]), which)
+      expect not @outline().any(corner => corner.is_at(point))  // Those come with the tile.
+      :point(point)
     }
     ["Draw", "line", _, "through", from, "and", to] => {
       span = @point(to) - @point(from)

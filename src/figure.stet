@@ -20,6 +20,9 @@ pub type Figure {
   claim every at, step in @steps {
     every input in step.action.inputs() { input < at }
   }
+  // The corners come first.
+  claim @corners.size <= @steps.size
+  claim every at, corner in @corners { corner == at and @steps[at].action is :corner(_) }
   // Carrying out a step gives the shape that's recorded for it.
   claim every at, step in @steps { draws(step.action, @atlas.shapes[at], @atlas.shapes, @tile) }
 

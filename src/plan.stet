@@ -22,6 +22,11 @@ pub fn Plan.new(figure: Figure, trimmed: [Segment]) -> Plan {
     any step in figure.steps { restates(planned, step, figure.atlas.originals) }
   }
 
+  // A corner comes with the tile, so it's never constructed.
+  claim every planned in result.steps {
+    if figure.corners.has(planned.makes) { planned.action is :corner(_) }
+  }
+
   // The plan lists the segments that it was given, and no others.
   claim every listed in result.segments {
     any segment in trimmed {
