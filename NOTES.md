@@ -23,7 +23,8 @@
   procedure that's never called isn't run, so only its syntax is checked.
 - A mark along an edge is kept. One that touches the tile at a single point is dropped.
 - A step is needed if a painted segment depends on it. There's no search for a shorter construction.
-  If the pattern reaches a shape in two ways, the instructions give the first.
+  If the pattern reaches a shape in two ways, the instructions give the first. A corner is never
+  constructed.
 - A symmetry builds its copies only from the corners, and from what its own marks and its mirror or
   turn were constructed from. So an unused construction changes no step, though it may lend a name.
 - Positions within about 1e-50 of a side coincide, and those more than about 1e-30 apart don't. In

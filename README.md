@@ -89,7 +89,8 @@ mark X, Y
 - Whatever a step makes is used by a later step, or is the end of a segment.
 - Each step is one that the run made, with the same tool and the same inputs, except that a shape may
   stand in for one that it was merged with.
-- Of the shapes that were merged, only one is constructed.
+- Of the shapes that were merged, only one is constructed. If one is a corner, none is: the corner is
+  just marked.
 - It lists the segments that it's given and no others, and no two of them join the same two points.
 
 **Proved,** of the stages before it:

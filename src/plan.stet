@@ -54,7 +54,9 @@ pub fn Plan.new(figure: Figure, trimmed: [Segment]) -> Plan {
 
   // Pruning comes first, or a dead end that happened on a needed point would become the way to
   // construct it. It comes last too, since a step that's merged away leaves others unused.
-  merged = merged_steps(needed_steps(figure.steps, trimmed), figure.atlas.originals)
+  // The corners are exempt at first, so that a crossing that falls on one is merged into it.
+  candidates = figure.steps[..figure.corners.size] + needed_steps(figure.steps, trimmed)
+  merged = merged_steps(candidates, figure.atlas.originals)
   segments = merged_segments(trimmed, figure.atlas.originals)
   Plan { steps: needed_steps(merged, segments), segments }
 }
