@@ -1,4 +1,7 @@
 // Constructions that magnify their rounding errors, and never come back to a point to show it.
+import arrays
+import big { Integer }
+import random
 import ./syntax { Mistake }
 import ./workshop { instructions_for }
 
@@ -12,4 +15,70 @@ test "a point that's lost in rounding error isn't printed" {
     mark O, {"next_around(O, M, ".repeat(330)}start{")".repeat(330)}
     """
   expect instructions_for(design, 100) fails Mistake { .. }
+}
+
+// Enough for all of the model's doublings, with hundreds to spare.
+const model_bits = 1000
+
+// A point on the square's inner circle, as a complex number of length 1 from its center.
+data Phasor { x: Integer, y: Integer }
+
+fn Phasor.new(fifths_right: Int, fifths_up: Int) -> Phasor {
+  [x, y] = arrays.map([fifths_right, fifths_up], fifths => {
+    Integer.from_int(fifths).shl(model_bits).div_rounded(Integer.from_int(5), :half_even)
+      else panic("5 isn't 0")
+  })
+
+  Phasor { x, y }
+}
+
+fn Phasor.times(self, other: Phasor) -> Phasor {
+  Phasor {
+    x: @x.mul(other.x).sub(@y.mul(other.y)).shr(model_bits),
+    y: @x.mul(other.y).add(@y.mul(other.x)).shr(model_bits),
+  }
+}
+
+// Returns the point that's twice as far around the circle from `pivot`.
+fn Phasor.doubled_from(self, pivot: Phasor) -> Phasor {
+  @times(self).times(Phasor { ..pivot, y: pivot.y.neg() })
+}
+
+// Gives the point's coordinates on a tile with sides of 2.
+fn Phasor.text(self) -> Text {
+  one = Integer.from_int(1).shl(model_bits)
+  [x, y] = arrays.map([@x, @y], part => part.add(one).divide_to_float(one) else panic("it's small"))
+  "({x.to_fixed(5)}, {y.to_fixed(5)})"
+}
+
+type Doublings = Int where 0 <= it <= 400
+
+test "a deep construction gives the true point, or stops if it's very deep" (
+  doublings: Doublings,
+  seed: u64,
+) {
+  var design = """
+    tile square A, B, C, D
+    O = midpoint(A, C)
+    S = midpoint(A, B)
+    E = midpoint(B, C)
+    N = midpoint(C, D)
+    W = midpoint(D, A)
+    X0 = cross(circle(O, S), line(S, C), other_than(S))
+
+    """
+  pivots = [("S", Phasor(0, -5)), ("E", Phasor(5, 0)), ("N", Phasor(0, 5)), ("W", Phasor(-5, 0))]
+  var rng = random.new(seed), point = Phasor(4, 3)
+  for at in 0..doublings {
+    (name, pivot) = pivots[rng.below(pivots.size)]
+    design += "X{at + 1} = next_around(O, {name}, X{at})\n"
+    point = point.doubled_from(pivot)
+  }
+
+  text = instructions_for("{design}mark O, X{doublings}", 2) catch Mistake(_) {
+    expect doublings > 140
+    return
+  }
+
+  expect text.contains("\n  X{doublings} {point.text()}\n")
 }
