@@ -28,7 +28,9 @@
 - A symmetry builds its copies only from the corners, and from what its own marks and its mirror or
   turn were constructed from. So an unused construction changes no step, though it may lend a name.
 - Positions within about 1e-50 of a side coincide, and those more than about 1e-30 apart don't. In
-  between, the run stops. A construction that doubles its rounding error some 150 times gets there.
+  between, the run stops.
+- The run also stops once a point's rounding error passes about 1e-50 of a side, even if the pattern
+  doesn't need that point. A construction that doubles its error some 150 times gets there.
 - Curves that cut less than about 1e-30 into each other stop the run too, unless their crossings are
   within about 1e-30 of each other, which counts as touching. Some 120 doublings of a true touch's
   rounding error get there.

@@ -109,7 +109,8 @@ The proofs are about calls that finish, so they don't rule out a crash. Passing 
 the next is only tested.
 
 **Checked on every run:** each point that's constructed for a copy lands where the symmetry puts it,
-and each repeat closes its circle.
+each repeat closes its circle, and each crossing comes out the same, to about 1e-50, on a tile of
+another size. That estimates the rounding errors, but doesn't bound them.
 
 **Only tested:** the last column above, trimming, the language, the labels, and that the steps are the
 same at every size.
@@ -121,3 +122,4 @@ same at every size.
   that's put into one has to stop the run at its line.
 - The apprentice and the model see only to 1e-9 of a side, and generated designs avoid near misses.
   Those have only hand-written tests.
+- Constructions that double an angle up to 400 times have to match a model with 1,000 bits, or stop.

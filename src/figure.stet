@@ -6,6 +6,7 @@
 import ./atlas { Atlas, Shape }
 import ./choice { Choice, chosen_crossing }
 import ./geometry { Circle, Curve, Line, Point }
+import ./replica { Replica }
 import ./step { Action, Id, Segment, Step }
 import ./tile { Tile }
 
@@ -14,6 +15,7 @@ pub type Figure {
   pub readonly corners: List<Id> = [],
   pub readonly steps: List<Step> = [],
   pub readonly atlas: Atlas,
+  replica: Replica,
 }
   claim @atlas.shapes.size == @steps.size
   claim every at, step in @steps { step.makes == at }
@@ -51,7 +53,7 @@ spec fn draws(action: Action, shape: Shape, shapes: [Shape], tile: Tile) -> Bool
 pub data SamePoint {}
 
 pub fn Figure.new(tile: Tile) -> Figure {
-  var figure = Figure { tile, atlas: Atlas() }
+  var figure = Figure { tile, atlas: Atlas(), replica: Replica() }
   for number, corner in tile.corners() {
     id = figure.record(:corner(number), :point(corner.point))
     figure.corners.push(id)
@@ -79,6 +81,7 @@ fn Figure.record(edit self, action: Action, take shape: Shape) -> Id {
   proved require every input in action.inputs() { input < @steps.size }
   proved require draws(action, shape, @atlas.shapes, @tile)
 
+  @replica.follow(action, shape)
   id = @atlas.add(shape)
   @steps.push(Step { makes: id, action })
   id

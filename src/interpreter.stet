@@ -7,6 +7,7 @@ import ./merge { with_first_ends }
 import ./overlap
 import ./plan { Plan }
 import ./real { TooClose }
+import ./replica { Drifted }
 import ./step { Id, Segment }
 import ./symmetry { BadTurn, Repeat }
 import ./syntax {
@@ -39,6 +40,7 @@ pub fn construct(design: Design) -> Construction {
   trimmed = run.marks.filter_map(mark => trim(edit run.figure, mark)) catch failure {
     match failure {
       TooClose(too_close) => fail too_close
+      Drifted(drifted) => fail drifted
       SamePoint(_) | BadCrossing(_) =>
         panic("a mark has a length, and crosses the edge that cuts it")
     }
@@ -56,7 +58,7 @@ pub fn Construction.plan(self) -> Plan {
 // Words each failure for the designer, and says where it happened.
 fn at_site<T>(
   site: Site,
-  work: fn() -> T fails Mistake | InCall | TooDeep | Problem | BadCrossing | BadTurn | SamePoint | TooClose,
+  work: fn() -> T fails Mistake | InCall | TooDeep | Problem | BadCrossing | BadTurn | SamePoint | TooClose | Drifted,
 ) -> T {
   work() catch failure {
     message: Text = match failure {
@@ -68,6 +70,7 @@ fn at_site<T>(
       BadTurn(turn) => turn.text()
       SamePoint(_) => "two different points are needed, but these coincide"
       TooClose(too_close) => too_close.text()
+      Drifted(drifted) => drifted.text()
     }
 
     fail Mistake { site, message }

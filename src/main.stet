@@ -5,6 +5,7 @@ import ./instructions
 import ./interpreter
 import ./parser
 import ./real { TooClose }
+import ./replica { Drifted }
 import ./scale { Side }
 import ./syntax { Design, Mistake, Procedure }
 
@@ -54,6 +55,7 @@ fn main() -> u8 {
     return match failure {
       Mistake(mistake) => stop(1, mistake.text())
       TooClose(too_close) => stop(1, too_close.text())
+      Drifted(drifted) => stop(1, drifted.text())
       io.Error(unread) => stop(2, "{unread}")
     }
   }

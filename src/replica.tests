@@ -14,7 +14,8 @@ test "a point that's lost in rounding error isn't printed" {
     start = cross(circle(O, M), line(M, C), other_than(M))
     mark O, {"next_around(O, M, ".repeat(330)}start{")".repeat(330)}
     """
-  expect instructions_for(design, 100) fails Mistake { .. }
+  expect instructions_for(design, 100) fails Mistake { message, .. }
+    and message == Drifted {}.text()
 }
 
 // Enough for all of the model's doublings, with hundreds to spare.
