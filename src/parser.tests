@@ -13,6 +13,10 @@ test "a design is read, whatever its comments, line ends and alphabet" {
   expect design.body[1].command == :mark([:name("o'rta")])
 }
 
+test "a comment ends at a carriage return" {
+  expect parse_design("f", "tile square A, B, C, D\r# a diagonal\rmark A, C\r").body.size == 1
+}
+
 test "a name may begin with a keyword" { expect complaint("tile square A\nmarkaz = A") is none }
 
 test "a slip is reported with its line" {
