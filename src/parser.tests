@@ -1,3 +1,5 @@
+import random
+
 fn complaint(text: Str) -> Text? {
   _ = parse_design("f", text) catch mistake { return mistake.text() }
   none
@@ -15,6 +17,20 @@ test "a design is read, whatever its comments, line ends and alphabet" {
 
 test "a comment ends at a carriage return" {
   expect parse_design("f", "tile square A, B, C, D\r# a diagonal\rmark A, C\r").body.size == 1
+}
+
+const rosette8: Str = embed "../examples/rosette8.girih"
+const basics: Str = embed "../examples/basics.girih"
+
+// The space keeps a bare CR and the next line's LF from making one line end.
+fn with_mixed_line_ends(text: Str, seed: u64) -> Text {
+  var rng = random.new(seed)
+  text.lines().map(line => " {line}{["\n", "\r\n", "\r"][rng.below(3)]}").join("")
+}
+
+test "line ends change neither a file's statements nor their line numbers" (seed: u64) {
+  expect parse_design("f", with_mixed_line_ends(rosette8, seed)) == parse_design("f", rosette8)
+  expect parse_library("f", with_mixed_line_ends(basics, seed)) == parse_library("f", basics)
 }
 
 test "a name may begin with a keyword" { expect complaint("tile square A\nmarkaz = A") is none }
