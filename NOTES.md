@@ -36,6 +36,7 @@
   rounding error get there.
 - The instructions keep the names that were given outside blocks and procedures. Other points, lines
   and circles are numbered P1, L1 and C1, skipping names that are taken.
+- A file is UTF-8, and its lines may end with LF, CR LF or CR.
 - A size has at most six decimal places. Lengths are printed with three, or more for a size below 100.
 - A procedure has at least one parameter, and can't call itself. Calls nest at most 1,000 deep, and
   so do blocks, so that the stack can't overflow.

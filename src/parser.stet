@@ -14,17 +14,23 @@ const too_deep = "this is nested too deeply"
 type Parser { file: Str, input: scan.Scanner, lines: scan.LineIndex }
 
 pub fn parse_design(file: Str, text: Str) -> Design {
-  var parser = Parser(file, text)
+  content = normalized(text)
+  var parser = Parser(file, content)
   parser.design() catch TooDeep(_) { fail parser.mistake(too_deep) }
 }
 
 pub fn parse_library(file: Str, text: Str) -> List<Procedure> {
-  var parser = Parser(file, text)
+  content = normalized(text)
+  var parser = Parser(file, content)
   parser.library() catch TooDeep(_) { fail parser.mistake(too_deep) }
 }
 
-fn Parser.new(file: Str, text: Str) -> Parser {
-  content = text.trim_prefix("\u{feff}")  // Some editors begin a file with a byte-order mark.
+// Some editors begin a file with a byte-order mark, or end its lines with a carriage return.
+fn normalized(text: Str) -> Text {
+  text.trim_prefix("\u{feff}").replace("\r\n", "\n").replace("\r", "\n")
+}
+
+fn Parser.new(file: Str, content: Str) -> Parser {
   Parser {
     file,
     input: scan.new(content, scan.Comments { line: "#" }),
