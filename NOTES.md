@@ -7,6 +7,9 @@
 - Are arcs ever painted? The spec marks only lines, so today circles are only guides.
 - Which tiles does the workshop make? Today a tile is a square or a regular hexagon.
 - May guides go beyond the tile? Today they may, and the apprentice works on a larger sheet.
+- Should a mark in a symmetry's block count as unused if all of its copies miss the tile? Today it
+  doesn't, since trimming comes last. The block's other copies may be built from its construction,
+  which can add steps. The alternative is never to reuse an image, which adds four to each rosette.
 
 ## Rules that must always hold
 1. No step asks me to use a point, a line or a circle that I haven't drawn yet.

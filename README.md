@@ -120,6 +120,8 @@ same at every size.
 - Generated designs have chosen crossings, unused constructions, nested procedures and symmetries,
   and names such as P1 and L1. They have to paint just what a separate model does, and a bad crossing
   that's put into one has to stop the run at its line.
+- Unused constructions, and a segment that's marked again, mustn't change the steps. The proofs alone
+  would let them, since a longer way to a point is still one in which every step is used.
 - The apprentice and the model see only to 1e-9 of a side, and generated designs avoid near misses.
   Those have only hand-written tests.
 - Constructions that double an angle up to 400 times have to match a model with 1,000 bits, or stop.
