@@ -1,5 +1,4 @@
 // Constructions that magnify their rounding errors, and never come back to a point to show it.
-import arrays
 import big { Integer }
 import random
 import ./syntax { Mistake }
@@ -24,13 +23,13 @@ const model_bits = 1000
 // A point on the square's inner circle, as a complex number of length 1 from its center.
 data Phasor { x: Integer, y: Integer }
 
-fn Phasor.new(fifths_right: Int, fifths_up: Int) -> Phasor {
-  [x, y] = arrays.map([fifths_right, fifths_up], fifths => {
-    Integer.from_int(fifths).shl(model_bits).div_rounded(Integer.from_int(5), :half_even)
-      else panic("5 isn't 0")
-  })
+fn fifths(count: Int) -> Integer {
+  Integer.from_int(count).shl(model_bits).div_rounded(Integer.from_int(5), :half_even)
+    else panic("5 isn't 0")
+}
 
-  Phasor { x, y }
+fn Phasor.new(fifths_right: Int, fifths_up: Int) -> Phasor {
+  Phasor { x: fifths(fifths_right), y: fifths(fifths_up) }
 }
 
 fn Phasor.times(self, other: Phasor) -> Phasor {
@@ -45,11 +44,10 @@ fn Phasor.doubled_from(self, pivot: Phasor) -> Phasor {
   @times(self).times(Phasor { ..pivot, y: pivot.y.neg() })
 }
 
-// Gives the point's coordinates on a tile with sides of 2.
-fn Phasor.text(self) -> Text {
-  one = Integer.from_int(1).shl(model_bits)
-  [x, y] = arrays.map([@x, @y], part => part.add(one).divide_to_float(one) else panic("it's small"))
-  "({x.to_fixed(5)}, {y.to_fixed(5)})"
+// Prints part of a phasor as a coordinate on a tile with sides of 2.
+fn coordinate(part: Integer) -> Text {
+  one = fifths(5)
+  (part.add(one).divide_to_float(one) else panic("it's at most 2")).to_fixed(5)
 }
 
 type Doublings = Int where 0 <= it <= 400
@@ -81,5 +79,5 @@ test "a deep construction gives the true point, or stops if it's very deep" (
     return
   }
 
-  expect text.contains("\n  X{doublings} {point.text()}\n")
+  expect text.contains("\n  X{doublings} ({coordinate(point.x)}, {coordinate(point.y)})\n")
 }
