@@ -1,15 +1,7 @@
 # Notes
 
 ## Open questions
-- Should segments that overlap only in part be joined? The spec speaks only of a segment that's
-  produced twice. Today they're joined, so that no stretch gets two coats. Segments that only meet
-  end to end stay separate.
-- Are arcs ever painted? The spec marks only lines, so today circles are only guides.
-- Which tiles does the workshop make? Today a tile is a square or a regular hexagon.
-- May guides go beyond the tile? Today they may, and the apprentice works on a larger sheet.
-- Should a mark in a symmetry's block count as unused if all of its copies miss the tile? Today it
-  doesn't, since trimming comes last. The block's other copies may be built from its construction,
-  which can add steps. The alternative is never to reuse an image, which adds four to each rosette.
+None.
 
 ## Rules that must always hold
 1. No step asks me to use a point, a line or a circle that I haven't drawn yet.
@@ -19,8 +11,15 @@
 5. All that was marked inside the tile is painted, and nothing outside it.
 6. If I follow the steps with a compass and a ruler, I arrive at the listed coordinates.
 7. A pattern has the same steps at every size.
+8. Every spot between the lines is in exactly one region, which is glazed once or left bare. So the
+   areas, before rounding, add up to the tile's.
+9. The program never guesses which region or which glaze I meant.
+10. Glazing adds no drawing or painting step and changes none, though it may lend a point's name.
 
 ## Other rules
+- Segments that overlap in part are joined, so that no stretch gets two coats. Segments that only
+  meet end to end stay separate.
+- Circles are only guides, and are never painted. Guides may leave the tile.
 - Curves that touch have one crossing. Curves that coincide have an ambiguous one.
 - A bad crossing stops the run even if the pattern doesn't need it, and nothing is printed. A
   procedure that's never called isn't run, so only its syntax is checked.
@@ -30,6 +29,7 @@
   constructed.
 - A symmetry builds its copies only from the corners, and from what its own marks and its mirror or
   turn were constructed from. So an unused construction changes no step, though it may lend a name.
+  A mark in its block may serve to build other copies, even if all of its own miss the tile.
 - Positions within about 1e-50 of a side coincide, and those more than about 1e-30 apart don't. In
   between, the run stops.
 - The run also stops once a point's rounding error passes about 1e-50 of a side, even if the pattern
@@ -43,3 +43,11 @@
 - A size has at most six decimal places. Lengths are printed with three, or more for a size below 100.
 - A procedure has at least one parameter, and can't call itself. Calls nest at most 1,000 deep, and
   so do blocks, so that the stack can't overflow.
+- `glaze` begins a statement only where a word follows it, so it's still a name everywhere else. An
+  unknown glaze or a misplaced `elsewhere` is refused even in a procedure that's never called.
+- A glaze's point is dropped only at the end, so one that's off the tile may have copies on it. A
+  design whose points are all dropped still gets its totals, and a bare tile in its picture.
+- A point on the tile's edge is ambiguous where a painted segment runs along the edge or ends on it.
+- An island is all that a region surrounds in one piece, however many regions that's divided into.
+- A glazed design also stops if the painted segments' crossings, or the heights that put its regions
+  and corners in order, are between about 1e-50 and 1e-30 of a side apart.
