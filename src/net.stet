@@ -1,7 +1,7 @@
 // The painted segments and the tile's edges, cut into pieces at each point where they meet.
 import ./atlas { Atlas }
-import ./geometry { Point }
-import ./nearby { Nearby }
+import ./geometry { Line, Point }
+import ./nearby { Bounds, Nearby }
 import ./real { Real }
 import ./stroke { Pin, Stroke }
 
@@ -14,36 +14,39 @@ pub data Edge { from: Knot, to: Knot }
 pub type Net {
   pub readonly knots: List<Pin>,
   // Piece n has edge 2n, which runs the way that its stroke does, and edge 2n + 1, which runs back.
-  pub readonly edges: List<Edge> = [],
+  pub readonly edges: List<Edge>,
   strokes: List<Stroke>,  // The painted ones come first, and then the tile's edges.
-  stroke_of_piece: List<Size> = [],
+  painted_count: Size,
+  stroke_of_piece: List<Size>,
+  pieces: Nearby,
 }
 
 // The painted strokes have to be on the tile, and mustn't share a stretch with each other.
-pub fn Net.new(corners: [Point], take painted: List<Stroke>) -> Net {
+pub fn Net.new(corners: [Point], painted: [Stroke]) -> Net {
   rim = List.filled_by(corners.size, at => Stroke(corners[at], corners[(at + 1) % corners.size]))
+  strokes = painted + rim
   var knotting = Knotting {}
-  for stroke in painted + rim { knotting.add_stroke(stroke) }
+  for stroke in strokes { knotting.add_stroke(stroke) }
   knotting.tie_ends_to(rim, first: painted.size)
   knotting.tie_meetings(painted)
 
-  var net = Net { knots: knotting.knots, strokes: painted + rim }
-  var joined = Set<(Knot, Knot)>()
+  knots = take knotting.knots
+  var edges = List<Edge>(), stroke_of_piece = List<Size>(), joined = Set<(Knot, Knot)>()
   for number, on_stroke in knotting.knots_on {
-    line = net.strokes[number].line
-    var stops = on_stroke.map(knot => (knot, line.along(net.knots[knot].point)))
+    var stops = on_stroke.map(knot => (knot, strokes[number].line.along(knots[knot].point)))
     stops.sort_with((a, b) => a.1.sorts_before(b.1))
     for at in 1..stops.size {
       // Where a segment is painted along the tile's edge, they're one piece.
       (from, to) = (stops[at - 1].0, stops[at].0)
       if joined.has((min(from, to), max(from, to))) { continue }
       joined.add((min(from, to), max(from, to)))
-      net.edges.extend([Edge { from, to }, Edge { from: to, to: from }])
-      net.stroke_of_piece.push(number)
+      edges.extend([Edge { from, to }, Edge { from: to, to: from }])
+      stroke_of_piece.push(number)
     }
   }
 
-  net
+  pieces = Nearby(edges.chunks(2).map(both => knots[both[0].from].bounds_to(knots[both[0].to])))
+  Net { knots, edges, strokes, painted_count: painted.size, stroke_of_piece, pieces }
 }
 
 // Which knots are on which strokes.
@@ -106,6 +109,55 @@ fn Knotting.tie_meetings(edit self, painted: [Stroke]) {
 
 pub fn reverse_of(edge: Size) -> Size {
   if edge % 2 == 0 { edge + 1 } else { edge - 1 }
+}
+
+pub fn Net.is_painted(self, edge: Size) -> Bool { @stroke_of_piece[edge / 2] < @painted_count }
+
+fn Net.stroke_of(self, edge: Size) -> read Stroke { @strokes[@stroke_of_piece[edge / 2]] }
+
+pub fn Net.are_parallel(self, edge: Size, other: Size) -> Bool {
+  @stroke_of(edge).line.sine_to(@stroke_of(other).line).is_zero()
+}
+
+pub fn Net.is_on_tile(self, point: Point) -> Bool {
+  @strokes[@painted_count..].all(border => border.line.leftward(point).sign() is not :negative)
+}
+
+// The edges that a point is on, and those of the rest that a ray from it to the left crosses.
+pub data Sight { under: List<Size> = [], crossed: List<Size> = [] }
+
+pub fn Net.sight_from(self, pin: Pin) -> Sight {
+  var sight = Sight {}
+  for piece in @pieces.overlapping(Bounds { ..pin.bounds_to(pin), left: -F64.infinity() }) {
+    both: [Size; 2] = [2 * piece, 2 * piece + 1]
+    Edge { from, to } = @edges[both[0]]
+    (start, end, point) = (@knots[from].point, @knots[to].point, pin.point)
+    stroke = @stroke_of(both[0])
+    side = stroke.side_of(pin)
+    if side is :zero and is_between(stroke.line, start, point, end) {
+      sight.under.extend(both)
+      continue
+    }
+
+    // Rounding error may put a knot that's level with the ray above it or below it. Either will
+    // do, since it's the same for all of that knot's pieces.
+    rises = point.y.sorts_before(end.y)
+    if rises == point.y.sorts_before(start.y) { continue }
+    is_crossed = match side {
+      :negative => rises
+      :positive => not rises
+      :zero => start.x.sorts_before(point.x)
+    }
+
+    if is_crossed { sight.crossed.extend(both) }
+  }
+
+  sight
+}
+
+fn is_between(line: Line, start: Point, point: Point, end: Point) -> Bool {
+  along = line.along(point)
+  not line.along(start).exceeds(along) and not along.exceeds(line.along(end))
 }
 
 // For each edge, returns the one that goes on around whatever is to its left.
