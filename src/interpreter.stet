@@ -3,26 +3,33 @@ part expressions, procedures
 
 import ./choice { BadCrossing, Choice }
 import ./figure { Figure, SamePoint }
+import ./glaze { Dab, Glaze }
 import ./merge { with_first_ends }
 import ./overlap
 import ./plan { Plan }
 import ./real { TooClose }
 import ./replica { Drifted }
 import ./step { Id, Segment }
-import ./symmetry { BadTurn, Repeat }
-import ./syntax {
-  Around, Call, Command, Design, Expression, Mistake, Procedure, Site, Statement, TileLine,
-}
+import ./symmetry { BadTurn, Motif, Repeat }
+import ./syntax { Around, Call, Design, Expression, Mistake, Procedure, Site, Statement, TileLine }
 import ./trim { Mark, trim }
 
 // The names that a statement can use, in the order that they were given.
 pub type Scope = Map<Text, Id>
 
-pub data Construction { figure: Figure, trimmed: List<Segment>, names: Scope }
+pub data Construction {
+  figure: Figure,
+  trimmed: List<Segment>,
+  names: Scope,
+  dabs: List<Dab>,
+  elsewhere: Glaze?,
+}
 
 type Run {
   figure: Figure,
   marks: List<Mark> = [],
+  dabs: List<Dab> = [],
+  elsewhere: Glaze? = none,
   procedures: Map<Text, Frozen<Procedure>>,
   active_calls: List<Text> = [],
 }
@@ -46,7 +53,7 @@ pub fn construct(design: Design) -> Construction {
     }
   }
 
-  Construction { figure: run.figure, trimmed, names }
+  Construction { figure: run.figure, trimmed, names, dabs: run.dabs, elsewhere: run.elsewhere }
 }
 
 pub fn Construction.plan(self) -> Plan {
@@ -79,15 +86,17 @@ fn at_site<T>(
 
 fn Run.execute_all(edit self, body: [Statement], edit scope: Scope) {
   for statement in body {
-    at_site(statement.site, () => @execute(statement.command, edit scope))
+    at_site(statement.site, () => @execute(statement, edit scope))
   }
 }
 
-fn Run.execute(edit self, command: Command, edit scope: Scope) {
-  match command {
+fn Run.execute(edit self, statement: Statement, edit scope: Scope) {
+  match statement.command {
     :assign(names, value) => bind(edit scope, names, @values(value, scope))
     :call(call) => _ = @call(call, scope)
     :mark(parts) => @mark(parts, scope)
+    :glaze(glaze, points) => @glaze(glaze, points, statement.site, scope)
+    :glaze_elsewhere(glaze) => @glaze_elsewhere(glaze)
     :repeat(around, body) => @repeat(around, body, edit scope)
     :reflect(mirror, body) => @reflect(mirror, body, edit scope)
   }
@@ -122,6 +131,18 @@ fn Run.mark(edit self, parts: [Expression], scope: Scope) {
   }
 }
 
+fn Run.glaze(edit self, glaze: Glaze, points: [Expression], site: Site, scope: Scope) {
+  for id in @points(points, scope) { @dabs.push(Dab { point: @figure.point(id), glaze, site }) }
+}
+
+fn Run.glaze_elsewhere(edit self, glaze: Glaze) {
+  if @elsewhere is not none {
+    fail Problem { message: "`elsewhere` can only be used once" }
+  }
+
+  @elsewhere = glaze
+}
+
 fn Run.repeat(edit self, around: Around, body: [Statement], edit scope: Scope) {
   repeat = Repeat {
     count: around.count,
@@ -131,26 +152,32 @@ fn Run.repeat(edit self, around: Around, body: [Statement], edit scope: Scope) {
   }
 
   motif = @motif(body, edit scope)
-  @marks.append(symmetry.repeat(edit @figure, motif, repeat))
+  @add(symmetry.repeat(edit @figure, motif, repeat))
 }
 
 fn Run.reflect(edit self, mirror: Expression, body: [Statement], edit scope: Scope) {
   line = @value_of_kind(mirror, [:line], scope)
   ends = @figure.line_points(line)
   motif = @motif(body, edit scope)
-  @marks.append(symmetry.reflect(edit @figure, motif, ends))
+  @add(symmetry.reflect(edit @figure, motif, ends))
 }
 
-// Runs a symmetry's block once, and hands over its marks. The names that it gives end with it.
-fn Run.motif(edit self, body: [Statement], edit scope: Scope) -> List<Mark> {
+// Runs a symmetry's block once, and hands over its marks and dabs. The names that it gives end with
+// it.
+fn Run.motif(edit self, body: [Statement], edit scope: Scope) -> Motif {
   max_depth 1000
 
-  first_mark = @marks.size
+  (first_mark, first_dab) = (@marks.size, @dabs.size)
   @execute_all(body, edit scope)
   for statement in body {
     :assign(names, _) = statement.command else continue
     for name in names { _ = scope.swap_remove(name) }
   }
 
-  @marks.split_off(first_mark)
+  Motif { marks: @marks.split_off(first_mark), dabs: @dabs.split_off(first_dab) }
+}
+
+fn Run.add(edit self, take motif: Motif) {
+  @marks.append(motif.marks)
+  @dabs.append(motif.dabs)
 }

@@ -198,3 +198,28 @@ test "two crossings that are close together aren't taken for a touch" {
   expect complaint(close_to_d(45) + crossing) == "f:3: {BadCrossing.unchosen.message}"
   expect complaint(close_to_d(each(60, 83, 99)) + crossing) == "f:3: {TooClose {}.text()}"
 }
+
+fn dabbed(body: Str) -> List<Text> {
+  on_square(body).dabs.map(dab => "{dab.glaze.name} {percent(dab.point)}")
+}
+
+test "a symmetry copies the glazes in its block, and constructs nothing for them" {
+  expect dabbed(`glaze white at A  reflect across line(B, C) { glaze green at A, B }`)
+    == ["white 0,0", "green 0,0", "green 100,0", "green 200,0"]
+  expect dabbed(center + `repeat 4 around O from A to B { glaze black at B, O }`)
+    == ["black 100,0", "black 50,50", "black 100,100", "black 0,100", "black 0,0"]
+  expect on_square(`reflect across line(B, C) { glaze green at A }`).figure.steps.size == 5
+}
+
+test "nested reflections don't multiply their glazes, or lose one" {
+  motif = "glaze white at B  glaze black at B"
+  expect dabbed(`reflect across line(A, C) {`.repeat(100) + motif + "}".repeat(100))
+    == ["white 100,0", "black 100,0", "white 0,100", "black 0,100"]
+}
+
+test "a glaze needs points, and `elsewhere` is allowed once" {
+  expect complaint("glaze white at line(A, B)")
+    == "f:2: expected a point, but `line(...)` is a line"
+  expect complaint("glaze white elsewhere\nglaze white elsewhere")
+    == "f:3: `elsewhere` can only be used once"
+}

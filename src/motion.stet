@@ -56,7 +56,8 @@ pub fn Motion.line_image(self, edit figure: Figure, edit stock: Stock, line: Id)
   image
 }
 
-fn Motion.moved(self, point: Point) -> Point {
+// Works out a point's image without constructing it.
+pub fn Motion.moved(self, point: Point) -> Point {
   leftward = @before.leftward(point)
   @after.point_at(@before.along(point), if @is_mirrored { leftward.negated() } else { leftward })
 }

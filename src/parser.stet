@@ -1,6 +1,7 @@
 // Reads a construction. README.md describes the language.
 import scan
 import unicode
+import ./glaze { Glaze }
 import ./symmetry { Count }
 import ./syntax {
   Around, Call, Command, Design, Expression, Mistake, Procedure, Return, Site, Statement, TileLine,
@@ -89,7 +90,18 @@ fn Parser.ending(edit self) -> Return? {
 
 fn Parser.statements(edit self) -> List<Statement> {
   var body = List<Statement>()
-  while @next_word() is not ("" | "return") { body.push(@statement()) }
+  while @next_word() is not ("" | "return") {
+    statement = @statement()
+    if statement.command is :glaze_elsewhere(_) {
+      fail Mistake {
+        site: statement.site,
+        message: "`elsewhere` can't be in a block or a procedure",
+      }
+    }
+
+    body.push(statement)
+  }
+
   body
 }
 
@@ -104,9 +116,21 @@ fn Parser.command(edit self) -> Command {
   if @eat_word("reflect") { return :reflect(@expression_after("across"), @block()) }
 
   names = @names()
+
+  // `glaze` isn't reserved, since designs use it as a name. No word can follow a name here.
+  if names == ["glaze"] and not @next_word().is_empty() { return @rest_of_glaze() }
   if names is [name] and @input.eat_token("(") { return :call(@rest_of_call(name)) }
   @expect_symbol("=")
   :assign(names, @expression())
+}
+
+fn Parser.rest_of_glaze(edit self) -> Command {
+  glaze = Glaze.from_name(@next_word())
+    else fail @expected("a glaze ({Glaze.all.map(known => known.name).join(", ")})")
+  @expect_word(glaze.name)
+  if @eat_word("at") { return :glaze(glaze, @expressions()) }
+  if @eat_word("elsewhere") { return :glaze_elsewhere(glaze) }
+  fail @expected("`at` or `elsewhere`")
 }
 
 fn Parser.around(edit self) -> Around {

@@ -46,3 +46,28 @@ test "a slip is reported with its line" {
   expect complaint("tile square A\n\nX : A") == "f:3: expected `=`, but found `:`"
   expect complaint("tile square A\nX = " + "f(".repeat(5000)) == "f:2: this is nested too deeply"
 }
+
+test "a glaze is given at points, or elsewhere" {
+  body = parse_design("f", "tile square A\nglaze ochre at A, at\nglaze black elsewhere").body
+  expect body.map(statement => statement.command)
+    == [:glaze(:ochre, [:name("A"), :name("at")]), :glaze_elsewhere(:black)]
+}
+
+test "the words of glazing are still names" {
+  statement = each("glaze = white", "glaze, at = f(A)", "glaze(elsewhere)", "X = glaze\nwhite = A")
+  body = parse_design("f", "tile square A\n{statement}").body
+  expect body.all(parsed => parsed.command is :assign(_, _) | :call(_))
+}
+
+test "a slip in a glaze is reported with its line" {
+  expect complaint("tile square A\nglaze pink at A")
+    == "f:2: expected a glaze (white, ochre, turquoise, green, cobalt, black), but found `pink`"
+  expect complaint("tile square A\nglaze white A")
+    == "f:2: expected `at` or `elsewhere`, but found `A`"
+  expect complaint("tile square A\nglaze white at")
+    == "f:2: expected a name, but found the end of the file"
+
+  heading = each("procedure f(P)", "reflect across a", "repeat 2 around A from B to C")
+  expect complaint("tile square A\n{heading} \{\nglaze white elsewhere }")
+    == "f:3: `elsewhere` can't be in a block or a procedure"
+}

@@ -1,17 +1,22 @@
 // Copies marks by symmetry. An apprentice can't turn or mirror a drawing, so each copy is
-// constructed with ordinary compass and ruler steps.
+// constructed with ordinary compass and ruler steps. Dabs aren't drawn, so theirs are only worked
+// out.
+import ./atlas { Atlas }
 import ./figure { Figure }
+import ./glaze { Dab, Glaze }
 import ./motion { Motion }
 import ./step { Id, Segment }
 import ./stock { Stock }
 import ./trim { Mark }
 
-// Returns the motif's marks and their images in the line through the mirror's ends.
-pub fn reflect(edit figure: Figure, motif: [Mark], mirror: Segment) -> List<Mark> {
+pub data Motif { marks: List<Mark>, dabs: List<Dab> = [] }
+
+// Returns the motif and its image in the line through the mirror's ends.
+pub fn reflect(edit figure: Figure, motif: Motif, mirror: Segment) -> Motif {
   motion = Motion.reflection(figure, mirror.from, mirror.to)
-  var stock = Stock(figure, ids_in(motif) + [mirror.from, mirror.to])
-  images = moved(edit figure, edit stock, motif, motion)
-  distinct_marks(figure, motif + images)
+  var stock = Stock(figure, ids_in(motif.marks) + [mirror.from, mirror.to])
+  images = moved(edit figure, edit stock, motif.marks, motion)
+  Motif { marks: distinct_marks(figure, motif.marks + images), dabs: copied(motif.dabs, [motion]) }
 }
 
 // Not every angle can be constructed, so the designer constructs the first turn: `from` to `to`.
@@ -28,15 +33,16 @@ pub fn BadTurn.text(self) -> Text {
   }
 }
 
-// Returns the motif's marks and their images all the way around the center.
-pub fn repeat(edit figure: Figure, motif: [Mark], around: Repeat) -> List<Mark> {
-  var marks = copy motif
-  var stock = Stock(figure, ids_in(motif) + [around.center, around.from, around.to])
-  for turn in around.turns(edit figure, edit stock) {
-    marks.append(moved(edit figure, edit stock, motif, turn))
+// Returns the motif and its images all the way around the center.
+pub fn repeat(edit figure: Figure, motif: Motif, around: Repeat) -> Motif {
+  var marks = copy motif.marks
+  var stock = Stock(figure, ids_in(motif.marks) + [around.center, around.from, around.to])
+  turns = around.turns(edit figure, edit stock)
+  for turn in turns {
+    marks.append(moved(edit figure, edit stock, motif.marks, turn))
   }
 
-  distinct_marks(figure, marks)
+  Motif { marks: distinct_marks(figure, marks), dabs: copied(motif.dabs, turns) }
 }
 
 // Steps the compass around the circle, and returns the turn from the start to each other stop.
@@ -93,6 +99,24 @@ fn distinct_marks(figure: Figure, marks: [Mark]) -> List<Mark> {
     }
 
     _ = firsts.get_or_insert(merged, mark)
+  }
+
+  firsts.values()
+}
+
+// Returns the dabs and their images.
+fn copied(dabs: [Dab], motions: [Motion]) -> List<Dab> {
+  images =
+    motions.flat_map(motion => dabs.map(dab => Dab { ..dab, point: motion.moved(dab.point) }))
+  distinct_dabs(dabs + images)
+}
+
+// Keeps the first dab of each glaze at each point.
+fn distinct_dabs(dabs: [Dab]) -> List<Dab> {
+  var points = Atlas(), firsts = Map<(Id, Glaze), Dab>()
+  for dab in dabs {
+    id = points.add(:point(dab.point))
+    _ = firsts.get_or_insert((points.originals[id], dab.glaze), dab)
   }
 
   firsts.values()

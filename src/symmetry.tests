@@ -28,7 +28,7 @@ test "a reflection lands where algebra puts it" (from: Spot, to: Spot, a: Spot, 
   mirror = Segment { from: construct(edit figure, a), to: construct(edit figure, b) }
   motif = motif_of(edit figure, from, to)
   steps_before = figure.steps.size
-  marks = reflect(edit figure, motif, mirror)
+  marks = reflect(edit figure, Motif { marks: motif }, mirror).marks
   expect figure.steps.size <= steps_before + 6
   expect marks[0] == motif[0] and marks.size <= 2
   expect marks[marks.size - 1].joins(figure, mirrored(from, a, b), mirrored(to, a, b))
@@ -37,7 +37,7 @@ test "a reflection lands where algebra puts it" (from: Spot, to: Spot, a: Spot, 
 test "an image that's already there costs no steps" {
   var figure = Figure(:square)
   motif: List<Mark> = [:segment(Segment { from: 0, to: 1 })]
-  expect reflect(edit figure, motif, Segment { from: 0, to: 2 })[1]
+  expect reflect(edit figure, Motif { marks: motif }, Segment { from: 0, to: 2 }).marks[1]
     == :segment(Segment { from: 0, to: 3 })
   expect figure.steps.size == 4
 }
@@ -54,7 +54,7 @@ test "quarter turns land where algebra puts them" (from: Spot, to: Spot) {
   middle = Spot { x: 1, y: 1 }
   around = Repeat { count: 4, center: construct(edit figure, middle), from: 0, to: 1 }
   motif = motif_of(edit figure, from, to)
-  marks = repeat(edit figure, motif, around)
+  marks = repeat(edit figure, Motif { marks: motif }, around).marks
   expect marks.size == 4
   for quarters, mark in marks {
     expect mark.joins(figure, turned(from, middle, quarters), turned(to, middle, quarters))

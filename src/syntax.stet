@@ -1,4 +1,5 @@
 // A construction as the designer wrote it.
+import ./glaze { Glaze }
 import ./symmetry { Count }
 import ./tile { Tile }
 
@@ -10,6 +11,8 @@ pub type Command =
   | assign(names: List<Text>, value: Expression)
   | call(Call)
   | mark(List<Expression>)
+  | glaze(Glaze, points: List<Expression>)
+  | glaze_elsewhere(Glaze)
   | reflect(mirror: Expression, body: List<Statement>)
   | repeat(around: Around, body: List<Statement>)
 
