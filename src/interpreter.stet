@@ -4,14 +4,19 @@ part expressions, procedures
 import ./choice { BadCrossing, Choice }
 import ./figure { Figure, SamePoint }
 import ./glaze { Dab, Glaze }
+import ./glazing { Field, fields_of }
 import ./merge { with_first_ends }
 import ./overlap
 import ./plan { Plan }
 import ./real { TooClose }
+import ./regions { Regions }
 import ./replica { Drifted }
 import ./step { Id, Segment }
+import ./stroke { Stroke }
 import ./symmetry { BadTurn, Motif, Repeat }
-import ./syntax { Around, Call, Design, Expression, Mistake, Procedure, Site, Statement, TileLine }
+import ./syntax {
+  Around, Call, Command, Design, Expression, Mistake, Procedure, Site, Statement, TileLine,
+}
 import ./trim { Mark, trim }
 
 // The names that a statement can use, in the order that they were given.
@@ -32,6 +37,9 @@ type Run {
   elsewhere: Glaze? = none,
   procedures: Map<Text, Frozen<Procedure>>,
   active_calls: List<Text> = [],
+  // The line that's being run, and those that called it. A dab's mistakes only show at the end.
+  site: Site,
+  call_sites: List<Site> = [],
 }
 
 // A mistake that doesn't know its line yet.
@@ -39,7 +47,7 @@ data Problem { message: Text }
 
 pub fn construct(design: Design) -> Construction {
   TileLine { site, tile, corners } = design.header
-  var run = Run { figure: Figure(tile), procedures: by_name(design.procedures) }
+  var run = Run { figure: Figure(tile), procedures: by_name(design.procedures), site }
   var names: Scope = Map()
   at_site(site, () => bind(edit names, corners, run.figure.corners))
   run.execute_all(design.body, edit names)
@@ -60,6 +68,13 @@ pub fn Construction.plan(self) -> Plan {
   // Joining keeps just one of the ends at a point, and would choose it by its rounding error.
   segments = with_first_ends(@trimmed, @figure.atlas.originals)
   Plan(@figure, overlap.joined(@figure, segments))
+}
+
+// Lists every region with its glaze, or none at all if the design ran no `glaze` statement.
+pub fn Construction.fields(self, plan: Plan) -> List<Field> {
+  if @dabs.is_empty() and @elsewhere is none { return [] }
+  painted = plan.segments.map(ends => Stroke(@figure.point(ends.from), @figure.point(ends.to)))
+  fields_of(Regions(@figure.tile, painted), @dabs, @elsewhere)
 }
 
 // Words each failure for the designer, and says where it happened.
@@ -86,16 +101,17 @@ fn at_site<T>(
 
 fn Run.execute_all(edit self, body: [Statement], edit scope: Scope) {
   for statement in body {
-    at_site(statement.site, () => @execute(statement, edit scope))
+    @site = statement.site
+    at_site(statement.site, () => @execute(statement.command, edit scope))
   }
 }
 
-fn Run.execute(edit self, statement: Statement, edit scope: Scope) {
-  match statement.command {
+fn Run.execute(edit self, command: Command, edit scope: Scope) {
+  match command {
     :assign(names, value) => bind(edit scope, names, @values(value, scope))
     :call(call) => _ = @call(call, scope)
     :mark(parts) => @mark(parts, scope)
-    :glaze(glaze, points) => @glaze(glaze, points, statement.site, scope)
+    :glaze(glaze, points) => @glaze(glaze, points, scope)
     :glaze_elsewhere(glaze) => @glaze_elsewhere(glaze)
     :repeat(around, body) => @repeat(around, body, edit scope)
     :reflect(mirror, body) => @reflect(mirror, body, edit scope)
@@ -131,8 +147,15 @@ fn Run.mark(edit self, parts: [Expression], scope: Scope) {
   }
 }
 
-fn Run.glaze(edit self, glaze: Glaze, points: [Expression], site: Site, scope: Scope) {
-  for id in @points(points, scope) { @dabs.push(Dab { point: @figure.point(id), glaze, site }) }
+fn Run.glaze(edit self, glaze: Glaze, points: [Expression], scope: Scope) {
+  for id in @points(points, scope) {
+    @dabs.push(Dab {
+      point: @figure.point(id),
+      glaze,
+      site: @site,
+      callers: @call_sites.reversed(),
+    })
+  }
 }
 
 fn Run.glaze_elsewhere(edit self, glaze: Glaze) {

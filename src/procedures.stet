@@ -34,8 +34,10 @@ fn Run.call_procedure(edit self, call: Call, scope: Scope) -> List<Id> {
 
   arguments = call.arguments.map(argument => @value(argument, scope))
   @active_calls.push(call.name)
+  @call_sites.push(@site)
   results = @run_procedure(procedure, arguments) catch Mistake(mistake) { fail InCall { mistake } }
   _ = @active_calls.pop()
+  @site = @call_sites.pop() else panic("this call's site was pushed")
   results
 }
 
@@ -44,5 +46,6 @@ fn Run.run_procedure(edit self, procedure: Procedure, arguments: [Id]) -> List<I
   at_site(procedure.site, () => bind(edit scope, procedure.parameters, arguments))
   @execute_all(procedure.body, edit scope)
   ending = procedure.ending else return []
+  @site = ending.site
   at_site(ending.site, () => ending.results.flat_map(result => @values(result, scope)))
 }
