@@ -2,15 +2,18 @@
 import ./atlas { Shape }
 import ./figure { Figure }
 import ./geometry { Point }
+import ./glaze { Glaze }
+import ./glazing { Field, totals }
 import ./interpreter { Scope }
+import ./outline { Outline }
 import ./plan { Plan }
-import ./scale { Side, length_text, point_text }
+import ./scale { Side, area_text, length_text, point_text }
 import ./step { Id, Step }
 import ./prune
 
 type Sheet { figure: read Figure, labels: Map<Id, Text>, side: Side }
 
-pub fn write(figure: Figure, plan: Plan, names: Scope, side: Side) -> Text {
+pub fn write(figure: Figure, plan: Plan, fields: [Field], names: Scope, side: Side) -> Text {
   sheet = Sheet { figure, labels: labels_for(figure, plan, names), side }
   heading = """
     A {figure.tile.name} tile with sides of {side.text().without_trailing_zeros()}
@@ -18,10 +21,12 @@ pub fn write(figure: Figure, plan: Plan, names: Scope, side: Side) -> Text {
     Coordinates are (right, up) from its bottom left corner.
 
     """
+  glazes = if fields.is_empty() { "" } else { section("Glazes", sheet.total_lines(fields)) }
   heading
     + section("Points", sheet.point_lines(plan))
     + section("Segments", sheet.segment_lines(plan))
-    + section("Steps", numbered(sheet.step_lines(plan)))
+    + glazes
+    + section("Steps", numbered(sheet.step_lines(plan) + sheet.glaze_lines(plan, fields)))
 }
 
 fn section(title: Str, lines: [Text]) -> Text {
@@ -71,9 +76,41 @@ fn Sheet.segment_lines(self, plan: Plan) -> List<Text> {
   })
 }
 
+fn Sheet.total_lines(self, fields: [Field]) -> List<Text> {
+  totals(fields).map(total => {
+    regions = total.regions.with_noun("region", "regions")
+    "{total.glaze?.name else "bare"}: {regions}, area {area_text(total.area, @side)}"
+  })
+}
+
 fn Sheet.step_lines(self, plan: Plan) -> List<Text> {
   plan.steps.map(step => @sentence(step))
     + plan.segments.map(segment => "Paint from {@labels[segment.from]} to {@labels[segment.to]}.")
+}
+
+fn Sheet.glaze_lines(self, plan: Plan, fields: [Field]) -> List<Text> {
+  if fields.is_empty() { return [] }
+  marked = Set.of(plan.steps.map(step => step.makes))
+  var lines = List<Text>()
+  for glaze in Glaze.all {
+    for field in fields {
+      if field.glaze != glaze { continue }
+      islands = field.region.islands.map(island => "; outside {@corners(island, marked)}").join("")
+      lines.push("Glaze {glaze.name} inside {@corners(field.region.outline, marked)}{islands}.")
+    }
+  }
+
+  lines
+}
+
+// A name is no use to the apprentice unless a step marks its point.
+fn Sheet.corners(self, outline: Outline, marked: Set<Id>) -> Text {
+  outline.corners
+    .map(corner => match @figure.atlas.find(:point(corner)) {
+      some(id) if marked.has(id) => @labels[id]
+      else => point_text(corner, @side)
+    })
+    .join(", ")
 }
 
 fn Sheet.sentence(self, step: Step) -> Text {

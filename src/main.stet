@@ -34,8 +34,9 @@ fn read_design(options: Options) -> Design {
 fn run(options: Options) -> Text {
   construction = interpreter.construct(read_design(options))
   plan = construction.plan()
+  fields = construction.fields(plan)
   if options.svg { return drawing.svg(construction.figure, plan, options.size) }
-  instructions.write(construction.figure, plan, construction.names, options.size)
+  instructions.write(construction.figure, plan, fields, construction.names, options.size)
 }
 
 fn stop(exit_code: u8, message: Str) -> u8 {

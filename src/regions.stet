@@ -74,7 +74,7 @@ fn turning_points(net: Net, edges: Circuit) -> List<Point> {
   points
 }
 
-pub fn total_area(regions: [Region]) -> Real {
+fn total_area(regions: [Region]) -> Real {
   var total = Real(0)
   for region in regions { total = total.plus(region.area()) }
   total

@@ -9,11 +9,17 @@ const side_places = 6
 pub fn length_text(length: Real, side: Side) -> Text {
   whole_digits = "{side.units}".size - side_places
   places = max(6 - whole_digits, 3)
-  scaled = length.times(Real.ratio(side.units, 10.pow(side_places)))
-  rounded = scaled.times(Real(10.pow(places))).rounded()
+  rounded = scaled(length, side).times(Real(10.pow(places))).rounded()
   digits = rounded.magnitude.decimal().pad_start(places + 1, '0')
   sign = if rounded.negative { "-" } else { "" }
   "{sign}{digits[..digits.size - places]}.{digits[digits.size - places..]}"
+}
+
+// An area has as many places as a length.
+pub fn area_text(area: Real, side: Side) -> Text { length_text(scaled(area, side), side) }
+
+fn scaled(length: Real, side: Side) -> Real {
+  length.times(Real.ratio(side.units, 10.pow(side_places)))
 }
 
 pub fn point_text(point: Point, side: Side) -> Text {

@@ -17,7 +17,8 @@ fn construct(source: Str) -> Construction {
 
 pub fn instructions_for(source: Str, side: Side) -> Text {
   made = construct(source)
-  instructions.write(made.figure, made.plan(), made.names, side)
+  plan = made.plan()
+  instructions.write(made.figure, plan, made.fields(plan), made.names, side)
 }
 
 fn steps_without_coordinates(text: Str) -> List<Str> {
@@ -30,7 +31,8 @@ fn steps_without_coordinates(text: Str) -> List<Str> {
 pub fn check_design(source: Str, side: Side) -> Paper {
   made = construct(source)
   plan = made.plan()
-  text = instructions.write(made.figure, plan, made.names, side)
+  fields = made.fields(plan)
+  text = instructions.write(made.figure, plan, fields, made.names, side)
   expect steps_without_coordinates(text) == steps_without_coordinates(instructions_for(source, 1))
 
   paper = follow(text, F64(side.units) / 1e6)
