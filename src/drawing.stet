@@ -1,14 +1,17 @@
-// Draws a plan as an SVG picture: the pattern on a blue tile, over faint guide lines.
+// Draws a plan as an SVG picture: the pattern on a blue or glazed tile, over faint guide lines.
 import markup
 import ./figure { Figure }
 import ./geometry { Curve, Point }
+import ./glazing { Field }
 import ./plan { Plan }
 import ./real { Real }
 import ./scale { Side, length_text }
 
+const clay = "#c08a6c"
+
 type Canvas { side: Side, middle: Point, reach: Real }
 
-pub fn svg(figure: Figure, plan: Plan, side: Side) -> Text {
+pub fn svg(figure: Figure, plan: Plan, fields: [Field], side: Side) -> Text {
   corners = figure.tile.corners().map(corner => corner.point)
   middle = corners[0].plus(corners[corners.size / 2]).times(Real.ratio(1, 2))
   canvas = Canvas { side, middle, reach: middle.distance_to(corners[0]).times(Real.ratio(11, 10)) }
@@ -21,12 +24,29 @@ pub fn svg(figure: Figure, plan: Plan, side: Side) -> Text {
   pattern = plan.segments.map(
     segment => canvas.stroke(figure.point(segment.from), figure.point(segment.to))
   )
+
+  // The pattern's pale lines would be lost on white, so a glazed tile gives them a dark border.
+  var fills: Html = "", borders: Html = ""
+  if not fields.is_empty() {
+    fills = """
+      <g fill-rule="evenodd">
+      {fields.map(field => canvas.fill(field))}</g>
+
+      """
+    borders = """
+      <g fill="none" stroke="#2b1a10" stroke-width="{canvas.pen_width(18)}" stroke-linecap="round">
+      {pattern}</g>
+
+      """
+  }
+
+  line_width = canvas.pen_width(if fields.is_empty() { 16 } else { 9 })
   picture: Html = """
     <svg xmlns="http://www.w3.org/2000/svg" viewBox="{canvas.view_box()}">
     <polygon points="{outline}" fill="#12408c"/>
-    <g fill="none" stroke="#3b93b8" opacity="0.4" stroke-width="{canvas.pen_width(2)}">
+    {fills}<g fill="none" stroke="#3b93b8" opacity="0.4" stroke-width="{canvas.pen_width(2)}">
     {guides}</g>
-    <g fill="none" stroke="#fdf6e3" stroke-width="{canvas.pen_width(16)}" stroke-linecap="round">
+    {borders}<g fill="none" stroke="#fdf6e3" stroke-width="{line_width}" stroke-linecap="round">
     {pattern}</g>
     </svg>
 
@@ -38,6 +58,12 @@ fn Canvas.view_box(self) -> Text {
   top_left = @middle.plus(Point(-1, 1).times(@reach))
   width = @length(@reach.plus(@reach))
   "{@position(top_left)} {width} {width}"
+}
+
+fn Canvas.fill(self, field: Field) -> Html {
+  outlines = [field.region.outline] + field.region.islands
+  paths = outlines.map(outline => outline.corners.map(corner => @position(corner)).join(" L "))
+  "<path d=\"M {paths.join(" Z M ")} Z\" fill=\"{field.glaze?.color else clay}\"/>\n"
 }
 
 fn Canvas.guide(self, curve: Curve) -> Html {

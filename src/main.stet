@@ -35,7 +35,10 @@ fn run(options: Options) -> Text {
   construction = interpreter.construct(read_design(options))
   plan = construction.plan()
   fields = construction.fields(plan)
-  if options.svg { return drawing.svg(construction.figure, plan, options.size) }
+  if options.svg {
+    return drawing.svg(construction.figure, plan, fields, options.size)
+  }
+
   instructions.write(construction.figure, plan, fields, construction.names, options.size)
 }
 

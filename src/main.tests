@@ -118,6 +118,21 @@ test "a picture shows the tile, the guides and the pattern, right side up" with 
   })
 }
 
+test "a glazed picture fills each region, and borders the painted lines" with scenarios {
+  with_tool(() => {
+    write_file("glazed", "{tent}\nglaze white at C")
+    picture = run_command("glazed -s 150 --svg").stdout
+    expect picture.contains(
+      `<path d="M 150.000 0.000 L 150.000 -150.000 L 63.397 -150.000 Z" fill="#f4f7fa"/>`
+    )
+    expect picture.contains(
+      `<path d="M 0.000 0.000 L 150.000 0.000 L 75.000 -129.904 Z" fill="#c08a6c"/>`
+    )
+    expect picture.count(" Z\" fill=") == 3
+    expect picture.count(`<path d="M 0.000 0.000 L 75.000 -129.904"/>`) == 2
+  })
+}
+
 const halves = `
   procedure midpoint(P, Q) {
     left = cross(circle(P, Q), circle(Q, P), left_of(P, Q))

@@ -36,6 +36,6 @@ pub fn check_design(source: Str, side: Side) -> Paper {
   expect steps_without_coordinates(text) == steps_without_coordinates(instructions_for(source, 1))
 
   paper = follow(text, F64(side.units) / 1e6)
-  check_picture(drawing.svg(made.figure, plan, side), paper)
+  check_picture(drawing.svg(made.figure, plan, fields, side), paper)
   paper
 }
