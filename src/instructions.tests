@@ -1,10 +1,12 @@
 import ./apprentice { Stroke, Vec, follow, outline }
+import ./glazier { without_glazing }
 import ./pattern { check_painted, reflected, repeated, whole_line }
 import ./syntax { Mistake }
-import ./workshop { check_design, instructions_for }
+import ./workshop { check_design, check_glazed_design, instructions_for }
 
 const star6: Str = embed "../examples/star6.girih"
 const rosette8: Str = embed "../examples/rosette8.girih"
+const glazed_rosette8: Str = embed "../examples/glazed_rosette8.girih"
 const star10: Str = embed "../examples/star10.girih"
 const rosette12: Str = embed "../examples/rosette12.girih"
 
@@ -19,6 +21,15 @@ test "an apprentice can follow each example, from the smallest size to the large
 test "the steps are the same at every size" (example: u8, side: Side) {
   (source, segments) = examples[Int(example) % examples.size]
   expect check_design(source, side).painted.size == segments
+}
+
+test "a painter can follow the glazed rosette, which is drawn just as the plain one is" {
+  coats = check_glazed_design(glazed_rosette8).coats
+  expect coats.chunks_by(coat => coat.glaze).map(same => "{same.size} {same[0].glaze}")
+    == ["4 white", "1 ochre", "8 turquoise", "8 cobalt"]
+  side: Side = each(0.000001, 150, 9_223_372_036_854.775807)
+  expect without_glazing(instructions_for(glazed_rosette8, side))
+    == instructions_for(rosette8, side)
 }
 
 test "what's marked off the tile costs no steps" {

@@ -1,5 +1,7 @@
 // Reads an SVG picture, and checks that it shows just what the apprentice drew and painted.
 import ./apprentice { Drawn, Paper, Vec }
+import ./glaze { Glaze }
+import ./glazier { Coat, area_of }
 
 // A picture's numbers have at least six digits of the side.
 const blur = 2e-5
@@ -69,5 +71,55 @@ pub fn check_picture(picture: Str, paper: Paper) {
   expect members(pattern, side).size == paper.painted.size
   for at, element in members(pattern, side) {
     expect look_alike(points(element, "d", side), [paper.painted[at].from, paper.painted[at].to])
+  }
+}
+
+fn color(element: Str, attribute: Str) -> Str {
+  (_, some(rest)) = element.cut_text(" {attribute}=\"") else panic("an attribute is missing")
+  rest.cut('"').0
+}
+
+// Returns the ratio of two colors' luminances, by the web's rules for legibility.
+fn contrast(first: Str, second: Str) -> F64 {
+  luminances = [first, second].map(
+    hex => [(1, 0.2126), (3, 0.7152), (5, 0.0722)].sum(channel => {
+      level = hex[channel.0..channel.0 + 2].parse_digits(16) else panic("a color isn't in hex")
+      channel.1 * (F64(level) / 255).pow(2.2)
+    }) + 0.05
+  )
+
+  max(luminances[0] / luminances[1], luminances[1] / luminances[0])
+}
+
+// Each glazed region is filled with its own glaze, the rest with another color, and the lines show.
+pub fn check_glazed_picture(picture: Str, paper: Paper, coats: [Coat]) {
+  side = paper.side
+  [tile, fills, guides, borders, pattern] =
+    picture.split_text("<g").list() else panic("a group is missing")
+  check_picture("{tile}<g{guides}<g{pattern}", paper)
+  expect members(borders, side) == members(pattern, side)
+  expect numbers(borders, "stroke-width", side)[0] > 1.5 * numbers(pattern, "stroke-width", side)[0]
+  expect fills.starts_with(` fill-rule="evenodd">`)
+
+  var filled = List<Coat>()
+  for element in fills.lines().filter(line => line.starts_with("<path")) {
+    fill = color(element, "fill")
+    expect [borders, pattern].any(group => contrast(color(group, "stroke"), fill) > 4)
+    rings =
+      color(element, "d").trim_suffix("Z").split('Z').map(ring => points(" d=\"{ring}", "d", side))
+    filled.push(Coat {
+      glaze: Glaze.all.first_where(glaze => glaze.color == fill)?.name else "bare",
+      rings,
+    })
+  }
+
+  expect filled.sum(coat => coat.area()).is_near(area_of(paper.outline()), blur)
+  expect filled.count(coat => coat.glaze != "bare") == coats.size
+  for coat in coats {
+    expect filled.any(
+      shown => shown.glaze == coat.glaze
+        and shown.rings.size == coat.rings.size
+        and every at, ring in coat.rings { look_alike(shown.rings[at], ring) }
+    )
   }
 }

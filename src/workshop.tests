@@ -1,11 +1,12 @@
 // Runs a design, and checks all that the program prints for it.
 import ./apprentice { Paper, follow }
 import ./drawing
+import ./glazier { Coat, follow_glazing, without_glazing }
 import ./instructions
 import ./interpreter { Construction }
 import ./parser { parse_design, parse_library }
 import ./scale { Side }
-import ./viewer { check_picture }
+import ./viewer { check_glazed_picture, check_picture }
 
 const basics: Str = embed "../examples/basics.girih"
 
@@ -38,4 +39,18 @@ pub fn check_design(source: Str, side: Side) -> Paper {
   paper = follow(text, F64(side.units) / 1e6)
   check_picture(drawing.svg(made.figure, plan, fields, side), paper)
   paper
+}
+
+pub data Glazed { instructions: Text, paper: Paper, coats: List<Coat> }
+
+// The instructions can be followed to the end, and give what the picture shows.
+pub fn check_glazed_design(source: Str) -> Glazed {
+  made = construct(source)
+  plan = made.plan()
+  fields = made.fields(plan)
+  text = instructions.write(made.figure, plan, fields, made.names, 1_000_000_000_000)
+  paper = follow(without_glazing(text), 1e12)
+  coats = follow_glazing(text, paper)
+  check_glazed_picture(drawing.svg(made.figure, plan, fields, 1_000_000_000_000), paper, coats)
+  Glazed { instructions: text, paper, coats }
 }
