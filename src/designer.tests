@@ -2,11 +2,12 @@
 // what they should give.
 import random
 import ./apprentice { Drawn, Paper, Stroke, Vec, outline }
+import ./glazier { without_glazing }
 import ./pattern { check_painted, reflected, repeated, whole_line }
 import ./scale { Side }
 import ./sketch { Unclear, Wish, are_apart, judge }
 import ./syntax { Mistake }
-import ./workshop { check_design, instructions_for }
+import ./workshop { check_design, check_glazed_design, instructions_for }
 
 // An expression, and what the model makes of it.
 data Term { text: Text, shape: Drawn }
@@ -263,6 +264,27 @@ test "a bad crossing stops a random design at its line" (seed: u64) {
 test "unused constructions don't change the instructions" (seed: u64) {
   source = Designer(seed).source
   expect instructions_for(source.replace(unused, ""), 150) == instructions_for(source, 150)
+}
+
+// The crossings that nothing uses are in blocks and procedures too. Those that are on a painted
+// segment are left out, one by one.
+test "glazing a random design covers its tile, and changes no other step" (seed: u64) {
+  set_time_limit(120s)
+  source = Designer(seed).source
+  glazed = source.replace("{unused}cross", "glaze green at cross") + "\nglaze black elsewhere"
+  var lines = glazed.lines().map(line => "{line}")
+  loop {
+    made = check_glazed_design(lines.join("\n")) catch Mistake(mistake) {
+      expect mistake.message.starts_with("ambiguous region")
+      expect lines[mistake.site.line - 1].starts_with("glaze green")
+      lines[mistake.site.line - 1] = ""
+      continue
+    }
+
+    expect not made.instructions.contains("bare")
+    expect without_glazing(made.instructions) == instructions_for(source, 1_000_000_000_000)
+    return
+  }
 }
 
 // Two half turns bring a point back to where it was, with other rounding errors.

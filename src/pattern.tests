@@ -58,8 +58,12 @@ fn united(strokes: [Stroke]) -> List<Stroke> {
   separate
 }
 
+pub fn painted_by(marked: [Stroke], corners: [Vec]) -> List<Stroke> {
+  united(marked.filter_map(stroke => cut(stroke, corners)))
+}
+
 pub fn check_painted(paper: Paper, marked: [Stroke]) {
-  expected = united(marked.filter_map(stroke => cut(stroke, paper.outline())))
+  expected = painted_by(marked, paper.outline())
   for stroke in expected { expect paper.painted.any(other => other.is_same(stroke)) }
   for stroke in paper.painted { expect expected.any(other => other.is_same(stroke)) }
 }
