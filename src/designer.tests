@@ -268,8 +268,7 @@ test "unused constructions don't change the instructions" (seed: u64) {
 
 // The crossings that nothing uses are in blocks and procedures too. Those that are on a painted
 // segment are left out, one by one.
-test "glazing a random design covers its tile, and changes no other step" (seed: u64) {
-  set_time_limit(120s)
+fn check_random_glazing(seed: u64) {
   source = Designer(seed).source
   glazed = source.replace("{unused}cross", "glaze green at cross") + "\nglaze black elsewhere"
   var lines = glazed.lines().map(line => "{line}")
@@ -285,6 +284,16 @@ test "glazing a random design covers its tile, and changes no other step" (seed:
     expect without_glazing(made.instructions) == instructions_for(source, 1_000_000_000_000)
     return
   }
+}
+
+test "glazing a random design covers its tile, and changes no other step" (seed: u64) {
+  set_time_limit(120s)
+  check_random_glazing(seed)
+}
+
+test "a count of 2033 regions has no comma, as no other number does" {
+  set_time_limit(120s)
+  check_random_glazing(3)
 }
 
 // Two half turns bring a point back to where it was, with other rounding errors.

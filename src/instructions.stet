@@ -78,7 +78,7 @@ fn Sheet.segment_lines(self, plan: Plan) -> List<Text> {
 
 fn Sheet.total_lines(self, fields: [Field]) -> List<Text> {
   totals(fields).map(total => {
-    regions = total.regions.with_noun("region", "regions")
+    regions = "{total.regions} {if total.regions == 1 { "region" } else { "regions" }}"
     "{total.glaze?.name else "bare"}: {regions}, area {area_text(total.area, @side)}"
   })
 }
