@@ -56,6 +56,15 @@ fn Painter.mark(edit self) {
     row: bottom + spacing * @rng.below(size + 1),
   })
 
+  // Frames around the center make islands within islands.
+  if @rng.chance(0.25) {
+    (near, far) = [(1, 7), (2, 6), (3, 5)][@rng.below(3)]
+    pegs = [(near, near), (far, near), (far, far), (near, far)].map(((column, row)) => Peg {
+      column,
+      row,
+    })
+  }
+
   if @rng.chance(0.8) { pegs.push(pegs[0]) }
   pegs.dedup()
   if pegs.size < 2 { return }
