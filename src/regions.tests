@@ -68,3 +68,19 @@ test "a point is off the tile, on a segment, or in one region" {
     for place in places.words() { expect regions.place_of(eighths(place)) == expected }
   }
 }
+
+test "a region that an F64 can't see is still a region" {
+  hair = Real.ratio(1, 100_000_000_000_000).squared()
+  middle = eighths("44")
+  corners = [Point(0, 0), Point(3, 0), Point(0, 3)].map(offset => middle.plus(offset.times(hair)))
+  regions = Regions(:square, List.filled_by(3, at => Stroke(corners[at], corners[(at + 1) % 3])))
+  expect regions.all.map(region => region.islands.size) == [1, 0]
+  expect [Point(1, 1), Point(2, 1), Point(2, 2)].map(
+    offset => regions.place_of(middle.plus(offset.times(hair)))
+  ) == [:in_region(1), :on_segment, :in_region(0)]
+}
+
+test "a point that's too close to a segment to tell isn't placed" {
+  gap = Real.ratio(1, 10_000_000_000).squared().squared()
+  expect on_square(["00 88"]).place_of(eighths("44").plus(Point(0, 1).times(gap))) fails TooClose {}
+}

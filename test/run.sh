@@ -1,5 +1,5 @@
 #!/bin/sh
-# Runs the built program, $PROGRAM, on a very large star and on a mistake.
+# Runs the built program, $PROGRAM, on very large stars and on a mistake.
 set -e
 
 # Halving a quarter turn ten times gives a star of 4,096 points. Each of its chords is marked twice.
@@ -12,6 +12,9 @@ set -e
   echo '}'
   echo 'N0 = B'
   for n in 1 2 3 4 5 6 7 8 9 10; do echo "N$n = halve(O, A, N$((n - 1)))"; done
+} > turns
+{
+  cat turns
   echo 'repeat 4096 around O from A to N10 { reflect across line(A, C) { mark C, N1 } }'
 } > large.girih
 "$PROGRAM" large.girih --size 1000 > out
@@ -19,6 +22,27 @@ grep -qx 'Segments (4096)' out
 test "$(grep -c '\. Paint from' out)" = 4096
 "$PROGRAM" large.girih --size 1000 --svg > out
 test "$(tail -n 1 out)" = '</svg>'
+
+# 2,048 lines through the center make 4,096 regions, and every other one is glazed.
+{
+  cat turns
+  echo 'X = cross(line(O, halve(O, A, N10)), line(D, cross(line(A, B), line(O, N1))))'
+  echo 'repeat 4096 around O from A to N10 { mark line(O, A) }'
+  echo 'repeat 2048 around O from A to N9 { glaze green at X }'
+} > fan.girih
+"$PROGRAM" fan.girih --size 1000 > out
+grep -qx '  green: 2048 regions, area 500000.000' out
+grep -qx '  bare: 2048 regions, area 500000.000' out
+test "$(grep -c '\. Glaze green inside' out)" = 2048
+
+# 256 long chords cross each other some 20,000 times.
+{
+  cat turns
+  echo 'repeat 256 around O from A to N6 { mark C, N1 }'
+  echo 'glaze white elsewhere'
+} > chords.girih
+"$PROGRAM" chords.girih --size 1000 > out
+grep -qx '  white: [0-9]\{5\} regions, area 1000000.000' out
 
 # Instructions that were cut short mustn't pass for whole ones.
 if [ -w /dev/full ]; then
