@@ -9,9 +9,21 @@ import ./tile { Tile }
 
 pub data Region { outline: Outline, islands: List<Outline> }
 
+// The area inside the outline and outside the islands, in a Real's units.
+pub spec fn Region.units(self) -> Int {
+  @outline.area.units() - @islands.sum(island => island.area.units())
+}
+
 pub fn Region.area(self) -> Real {
+  claim result.units() == @units()
+
   var area = @outline.area
-  for island in @islands { area = area.minus(island.area) }
+  for at, island in @islands {
+    invariant area.units() == @outline.area.units() - @islands[..at].sum(done => done.area.units())
+
+    area = area.minus(island.area)
+  }
+
   area
 }
 

@@ -1,7 +1,7 @@
 // Copies marks by symmetry. An apprentice can't turn or mirror a drawing, so each copy is
 // constructed with ordinary compass and ruler steps. Dabs aren't drawn, so theirs are only worked
 // out.
-import ./atlas { Atlas }
+import ./atlas { Atlas, coincide }
 import ./figure { Figure }
 import ./glaze { Dab, Glaze }
 import ./motion { Motion }
@@ -111,12 +111,47 @@ fn copied(dabs: [Dab], motions: [Motion]) -> List<Dab> {
   distinct_dabs(dabs + images)
 }
 
+// Both are at the point of one dab, which may be one of them.
+spec fn are_together(a: Dab, b: Dab, dabs: [Dab]) -> Bool {
+  any first in dabs {
+    every dab in [a, b] {
+      dab.point == first.point or coincide(:point(first.point), :point(dab.point))
+    }
+  }
+}
+
 // Keeps the first dab of each glaze at each point.
 fn distinct_dabs(dabs: [Dab]) -> List<Dab> {
+  claim if succeeds {
+    every kept in result { dabs.has(kept) }
+  }
+
+  claim if succeeds {
+    every dab in dabs {
+      any kept in result { kept.glaze == dab.glaze and are_together(kept, dab, dabs) }
+    }
+  }
+
   var points = Atlas(), firsts = Map<(Id, Glaze), Dab>()
-  for dab in dabs {
+  for at, dab in dabs {
+    invariant points.shapes.size == at
+    invariant every id, shape in points.shapes { shape == :point(dabs[id].point) }
+    invariant every key, kept in firsts {
+      any id in 0..at {
+        dabs[id] == kept and key == (points.originals[id], kept.glaze)
+      }
+    }
+
+    invariant every id in 0..at { firsts.has((points.originals[id], dabs[id].glaze)) }
+
     id = points.add(:point(dab.point))
     _ = firsts.get_or_insert((points.originals[id], dab.glaze), dab)
+  }
+
+  prove every id in 0..dabs.size {
+    firsts.get((points.originals[id], dabs[id].glaze)) is some(kept)
+      and kept.glaze == dabs[id].glaze
+      and are_together(kept, dabs[id], dabs)
   }
 
   firsts.values()
