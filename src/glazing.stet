@@ -88,8 +88,12 @@ pub fn totals(fields: [Field]) -> List<Total> {
     every earlier in result[..at] { earlier.glaze != total.glaze }
   }
 
+  // No area is lost, or counted twice.
+  claim result.sum(total => total.area.units()) == fields.sum(field => field.region.units())
+
   var listed = List<Total>()
   for at, glaze in Glaze.all {
+    invariant listed.sum(total => total.area.units()) == area_before(at, fields)
     invariant every total in listed { total.glaze is some(done) and Int(done) < at }
     invariant every field in fields {
       if field.glaze is some(done) and Int(done) < at {
@@ -97,10 +101,12 @@ pub fn totals(fields: [Field]) -> List<Total> {
       }
     }
 
+    proof area_of_next(glaze, fields)
     total = total_of(glaze, fields)
     if total.regions > 0 { listed.push(total) }
   }
 
+  proof area_of_next(none, fields)
   bare = total_of(none, fields)
   if bare.regions > 0 { listed.push(bare) }
   listed
@@ -111,6 +117,21 @@ spec fn is_total(total: Total, fields: [Field]) -> Bool {
   total.regions == fields.count(field => field.glaze == total.glaze)
     and total.area.units()
       == fields.sum(field => if field.glaze == total.glaze { field.region.units() } else { 0 })
+}
+
+spec fn rank(glaze: Glaze?) -> Int {
+  if glaze is some(known) { Int(known) } else { Glaze.all.size }
+}
+
+// The area that's listed before this place in the totals' order.
+spec fn area_before(place: Int, fields: [Field]) -> Int {
+  fields.sum(field => if rank(field.glaze) < place { field.region.units() } else { 0 })
+}
+
+proof fn area_of_next(glaze: Glaze?, fields: [Field]) {
+  claim area_before(rank(glaze) + 1, fields)
+    == area_before(rank(glaze), fields)
+      + fields.sum(field => if field.glaze == glaze { field.region.units() } else { 0 })
 }
 
 fn total_of(glaze: Glaze?, fields: [Field]) -> Total {
