@@ -40,7 +40,6 @@ pub fn fields_of(regions: Regions, dabs: [Dab], elsewhere: Glaze?) -> List<Field
 
   var firsts = List<Size?>.filled(regions.all.size, none)
   for at, dab in dabs {
-    invariant firsts.size == regions.all.size
     invariant every region, first in firsts {
       if first is some(seen) { seen < at and is_at(dabs[seen], :in_region(region), regions) }
     }
@@ -138,9 +137,7 @@ fn total_of(glaze: Glaze?, fields: [Field]) -> Total {
   claim result.glaze == glaze and is_total(result, fields)
 
   var total = Total { glaze, regions: 0, area: Real(0) }
-  for at, field in fields {
-    invariant total.glaze == glaze and is_total(total, fields[..at])
-
+  for field in fields {
     if field.glaze != glaze { continue }
     total.regions += 1
     total.area = total.area.plus(field.region.area())

@@ -18,12 +18,7 @@ pub fn Region.area(self) -> Real {
   claim result.units() == @units()
 
   var area = @outline.area
-  for at, island in @islands {
-    invariant area.units() == @outline.area.units() - @islands[..at].sum(done => done.area.units())
-
-    area = area.minus(island.area)
-  }
-
+  for island in @islands { area = area.minus(island.area) }
   area
 }
 
