@@ -49,5 +49,5 @@ None.
   design whose points are all dropped still gets its totals, and a bare tile in its picture.
 - A point on the tile's edge is ambiguous where a painted segment runs along the edge or ends on it.
 - An island is all that a region surrounds in one piece, however many regions that's divided into.
-- A glazed design also stops if the painted segments' crossings, or the heights that put its regions
-  and corners in order, are between about 1e-50 and 1e-30 of a side apart.
+- A glazed design also stops if the painted segments' crossings, a point and a segment's line, or the
+  heights that put its regions and corners in order, are between about 1e-50 and 1e-30 of a side apart.

@@ -8,6 +8,7 @@ apprentice.
     tmp/main examples/star6.girih --size 150
     tmp/main examples/rosette8.girih --use examples/basics.girih --size 150
     tmp/main examples/rosette12.girih --use examples/basics.girih --size 150 --svg > tmp/rosette.svg
+    tmp/main examples/glazed_rosette8.girih --use examples/basics.girih --size 150
 
 `--size` is the tile's side, in any unit. `--use` loads a file of procedures, and can be repeated.
 `--svg` prints a picture in place of the steps. The exit code is 1 for a mistake in the
@@ -57,20 +58,23 @@ from the bottom left. There are no coordinates, so everything else is constructe
 | `cross(a, b, CHOICE)` | the one crossing that fits the choice |
 | `mark P, Q, R` | painting a path through two or more points |
 | `mark a` | painting a whole line |
+| `glaze cobalt at P, Q` | glazing the region that holds each point |
+| `glaze white elsewhere` | glazing all the other regions, which otherwise stay bare |
 
 A choice is `nearest(P)`, `farthest(P)`, `other_than(P)`, or `left_of(P, Q)` or `right_of(P, Q)` as
 seen from P facing Q. If no crossing fits, or two do, the run stops and names the line. Marks are
 trimmed to the tile at the end.
 
-**Symmetry.** These copy whatever their block marks, and can be nested. Each copy becomes ordinary
-compass and ruler steps. A name that's given in a block ends with it.
+**Symmetry.** These copy whatever their block marks or glazes, and can be nested. Each copy of a mark
+becomes ordinary compass and ruler steps. A name that's given in a block ends with it.
 
 - `reflect across a { … }` adds the mirror image in a line.
 - `repeat 8 around O from P to Q { … }` makes 8 in all, by the turn around O that takes P to Q.
   P and Q have to be equally far from O, and exactly an eighth of a circle apart.
 
 **Procedures** are defined outside any block. They see only their parameters and other procedures,
-may mark, and may end by returning one or more results. examples/basics.girih has some to start from.
+may mark and glaze, and may end by returning one or more results. examples/basics.girih has some to
+start from.
 
 ```text
 procedure apexes(P, Q) {
@@ -81,6 +85,38 @@ procedure apexes(P, Q) {
 X, Y = apexes(A, B)
 mark X, Y
 ```
+
+## Glazes
+
+The painted segments divide the tile into regions. Guides divide nothing, and regions that share only
+a point are separate. The glazes are white, ochre, turquoise, green, cobalt and black.
+
+`glaze … at` may stand wherever `mark` may, before or after the marks. A point or a copy that's off
+the tile is dropped, and the tile's edge counts as on it. One that's on a painted segment stops the
+run as ambiguous. Two different glazes for one region stop it too. `elsewhere` is allowed once,
+outside blocks and procedures.
+
+A design that glazes gets totals before its steps, and a step for each glazed region after them:
+
+```text
+Glazes (3)
+  white: 1 region, area 1250.000
+  green: 1 region, area 7500.000
+  bare: 1 region, area 1250.000
+  …
+  41. Glaze white inside P, R, S.
+  42. Glaze green inside A, B, C, D; outside P, Q, R, S.
+```
+
+- `inside` gives the region's outline, and each `outside` an island in it. No outline visits a point
+  twice, so an island may touch the outline or another island at one point. A stretch with the same
+  region on both sides is in no outline.
+- An outline lists the corners where it turns, counterclockwise from the lowest, and of those the
+  leftmost. A corner has its label if a step marks it, and otherwise its coordinates.
+- Steps are in the glazes' order above. Regions of one glaze, and a region's islands, go by first
+  corner and then by second, each lowest first and then leftmost.
+- Areas leave out islands and ignore the lines' width. Only the totals are rounded.
+- The picture fills each region with its glaze or with clay, and gives the lines a dark border.
 
 ## What's proved, and what's tested
 
@@ -93,7 +129,7 @@ mark X, Y
   just marked.
 - It lists the segments that it's given and no others, and no two of them join the same two points.
 
-**Proved,** of the stages before it:
+**Proved,** of the other stages:
 
 | Stage | What's proved | Where the proof stops |
 |-|-|-|
@@ -101,19 +137,24 @@ mark X, Y
 | Choosing | A crossing is chosen just when it alone fits, unless a comparison is too close to tell. Otherwise the refusal says whether none fits or several do. Each choice compares the right distances or sides. | Finding the crossings, and measuring those distances. |
 | Drawing | The shape that the run records for a step is the corner, the line or the circle that the step describes, or a crossing of its two curves. | Working out those shapes. |
 | Merging | A shape is only merged into an earlier one that it coincides with. Shapes that are kept don't coincide, if the search's index files them near each other. Segments that end at one point all get the first of those ends. | Judging whether two shapes coincide, and that the index files such shapes together. |
-| Symmetry | Dropping a symmetry's repeated marks loses none and invents none. | Making the copies. |
+| Symmetry | Dropping a symmetry's repeated marks and glaze points loses none and invents none. | Making the copies. |
 | Joining | Each trimmed segment lies within a joined one, and a joined one passes only where a trimmed one does, both to within 1e-50. | Measuring along a line. That no stretch gets two coats is proved only for one line's segments at a time. |
+| Outlines | Each loop that a walk around a region is split into is closed, and passes no point twice. | Finding where segments meet, the walks, that no loop is missed, and which region an island is in. |
+| Glazing | Each region has the glaze of every point that was found in it, or if there's none, the one for `elsewhere`. Glazing is refused just when a point is on a segment or too close to place, or a region is given two glazes. | Finding which region or segment a point is on. |
+| Totals | Each glaze that's used, and bare clay, is listed once, with its regions' count and their exact area less their islands'. The totals add up to the area of all the regions. | Measuring an outline's area, and the totals' order. |
 | Printing | Steps or a picture are printed just when the run succeeds. A run that fails doesn't exit with 0. | What's printed, and that a refused crossing fails the whole run. |
 
 The proofs are about calls that finish, so they don't rule out a crash. Passing one stage's results to
 the next is only tested.
 
 **Checked on every run:** each point that's constructed for a copy lands where the symmetry puts it,
-each repeat closes its circle, and each crossing comes out the same, to about 1e-50, on a tile of
-another size. That estimates the rounding errors, but doesn't bound them.
+each repeat closes its circle, and each crossing that's constructed comes out the same, to about
+1e-50, on a tile of another size. That estimates the rounding errors, but doesn't bound them. The
+copies of a glaze's points, and the crossings of painted segments, aren't repeated in that way. The
+regions' areas have to add up to the tile's, to about 1e-50.
 
-**Only tested:** the last column above, trimming, the language, the labels, and that the steps are the
-same at every size.
+**Only tested:** the last column above, trimming, the language, the labels, that the steps are the
+same at every size, that each spot is in just one region, and that glazing changes no other step.
 - A simulated apprentice follows the printed text, and has to reach the printed coordinates. The
   picture has to show just what it drew and painted, and the steps have to be those for a size of 1.
   That's done for the examples and for generated designs, at sizes from the smallest to the largest.
@@ -122,6 +163,9 @@ same at every size.
   that's put into one has to stop the run at its line.
 - Unused constructions, and a segment that's marked again, mustn't change the steps. The proofs alone
   would let them, since a longer way to a point is still one in which every step is used.
-- The apprentice and the model see only to 1e-9 of a side, and generated designs avoid near misses.
-  Those have only hand-written tests.
+- A simulated painter reads the glazing steps and totals, and checks their rules and the picture. For
+  generated designs on a grid, with islands and symmetries, each region and each refusal has to match
+  a model that slices the tile into strips. Without its glazing, the text has to be the plain design's.
+- The apprentice, the painter and the models see only to 1e-9 of a side, and generated designs avoid
+  near misses. Those have only hand-written tests.
 - Constructions that double an angle up to 400 times have to match a model with 1,000 bits, or stop.
