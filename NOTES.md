@@ -1,7 +1,12 @@
 # Notes
 
 ## Open questions
-None.
+- With `--keep-compass`, a circle whose center isn't marked yet can't be brought forward (rule 1), so
+  the compass may be set to one radius several times. Should the steps that mark the center come
+  forward too? For now they keep their order, as the ticket asks.
+- A point that only gave a circle its radius isn't needed once that circle has "the same opening"
+  (rule 2). For now it's left out, so points and lines may be numbered differently with the option.
+  Should they keep the plain sheet's numbers, with gaps?
 
 ## Rules that must always hold
 1. No step asks me to use a point, a line or a circle that I haven't drawn yet.
@@ -15,6 +20,9 @@ None.
    areas, before rounding, add up to the tile's.
 9. The program never guesses which region or which glaze I meant.
 10. Glazing adds no drawing or painting step and changes none, though it may lend a point's name.
+11. When I'm told "the same opening", leaving the compass as it is gives the right circle.
+12. With or without `--keep-compass`, I paint the same segments and glaze the same regions, in the
+    same order.
 
 ## Other rules
 - Segments that overlap in part are joined, so that no stretch gets two coats. Segments that only
@@ -51,3 +59,10 @@ None.
 - An island is all that a region surrounds in one piece, however many regions that's divided into.
 - A glazed design also stops if the painted segments' crossings, a point and a segment's line, or the
   heights that put its regions and corners in order, are between about 1e-50 and 1e-30 of a side apart.
+- With `--keep-compass`, a circle that can't follow at once, for want of its center, follows the next
+  circle of its radius that it can. If there's none, it stays in its place, and others may follow it.
+- A circle that's left out with `--keep-compass` brings none forward. If another then has to set the
+  compass, and its own two points were left out too, it's opened between the two that set the compass
+  for it before.
+- `--keep-compass` compares the radii of all the circles that the plain steps draw, and no others.
+  With `--svg` it compares none, so it can't stop that run.
