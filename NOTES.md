@@ -62,7 +62,7 @@
 - With `--keep-compass`, a circle that can't follow at once, for want of its center, follows the next
   circle of its radius that it can. If there's none, it stays in its place, and others may follow it.
 - A circle that's left out with `--keep-compass` brings none forward. If another then has to set the
-  compass, and its own two points were left out too, it's opened between the two that set the compass
-  for it before.
+  compass, and its own two points are gone, it's opened between the two that set the compass for it
+  before. So no circle is drawn just to measure its radius from.
 - `--keep-compass` compares the radii of all the circles that the plain steps draw, and no others.
   With `--svg` it compares none, so it can't stop that run.

@@ -1,6 +1,48 @@
 // Rearranges a plan's steps, so that the compass is set less often.
 import ./opening { Openings }
-import ./step { Id, Step }
+import ./prune { needed_steps }
+import ./step { Id, Segment, Step }
+
+// Draws circles of one radius together, and leaves out the steps that only served to set the
+// compass again. Those may include circles, so what's left has to be gathered afresh.
+pub fn compass_steps(steps: [Step], segments: [Segment], openings: Openings) -> List<Step> {
+  var remaining = copy steps
+  loop {
+    needed = needed_steps(gathered(remaining, openings), segments)
+    if needed.size == remaining.size { return needed }
+
+    // A circle that has to set the compass keeps its own points, unless then nothing can go.
+    var fewer = needed_steps(with_lent_points(remaining, needed, to_all: false), segments)
+    if fewer.size == remaining.size {
+      fewer = needed_steps(with_lent_points(remaining, needed, to_all: true), segments)
+    }
+
+    remaining = fewer
+  }
+}
+
+// The step draws a circle with the compass opened between the same two points as for the last one.
+pub fn keeps_opening(steps: [Step], at: Size) -> Bool {
+  :circle(_, from, to) = steps[at].action else return false
+  for earlier in reverse steps[..at] {
+    if earlier.action is :circle(_, a, b) { return a == from and b == to }
+  }
+
+  false
+}
+
+// Where a circle's own two points aren't needed, gives it those that it has in `needed`. That's
+// done just for the circles that keep the opening there, unless `to_all`.
+fn with_lent_points(steps: [Step], needed: [Step], to_all: Bool) -> List<Step> {
+  var places = Map<Id, Size>()
+  for at, step in needed { places[step.makes] = at }
+
+  steps.map(step => {
+    at = places.get(step.makes) else return step
+    has_own_points = step.action.inputs().all(input => places.has(input))
+    if not has_own_points and (to_all or keeps_opening(needed, at)) { needed[at] } else { step }
+  })
+}
 
 // The compass was last opened from one point to the other.
 data Setting { opening: Size, from: Id, to: Id }
