@@ -84,7 +84,7 @@ fn Sheet.total_lines(self, fields: [Field]) -> List<Text> {
 }
 
 fn Sheet.step_lines(self, plan: Plan) -> List<Text> {
-  plan.steps.map(step => @sentence(step))
+  List.filled_by(plan.steps.size, at => @sentence(plan.steps[at], plan.has_same_opening(at)))
     + plan.segments.map(segment => "Paint from {@labels[segment.from]} to {@labels[segment.to]}.")
 }
 
@@ -113,7 +113,7 @@ fn Sheet.corners(self, outline: Outline, marked: Set<Id>) -> Text {
     .join(", ")
 }
 
-fn Sheet.sentence(self, step: Step) -> Text {
+fn Sheet.sentence(self, step: Step, has_same_opening: Bool) -> Text {
   label = @labels[step.makes]
   match step.action {
     :corner(number) => {
@@ -121,6 +121,8 @@ fn Sheet.sentence(self, step: Step) -> Text {
       "Mark {label} at the tile's {place} corner: {@position(step.makes)}."
     }
     :line(from, to) => "Draw line {label} through {@labels[from]} and {@labels[to]}."
+    :circle(center, _, _) if has_same_opening =>
+      "Draw circle {label} around {@labels[center]}, with the same opening."
     :circle(center, from, to) =>
       "Draw circle {label} around {@labels[center]}, {@radius(center, from, to)}."
     :crossing(first, second) => {

@@ -15,6 +15,7 @@ data Options {
   size: Side,                 // the length of the tile's side, in any unit
   libraries: List<cli.File>,  // a file of procedures that the design calls
   svg: Bool,                  // print a picture in place of the steps
+  keep_compass: Bool,         // draw circles of one radius together
 }
 
 Options is cli.Cli {
@@ -39,7 +40,8 @@ fn run(options: Options) -> Text {
     return drawing.svg(construction.figure, plan, fields, options.size)
   }
 
-  instructions.write(construction.figure, plan, fields, construction.names, options.size)
+  ordered = if options.keep_compass { plan.keeping_compass(construction.figure) } else { plan }
+  instructions.write(construction.figure, ordered, fields, construction.names, options.size)
 }
 
 fn stop(exit_code: u8, message: Str) -> u8 {

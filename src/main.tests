@@ -2,6 +2,7 @@
 import server/scenarios { CommandResult, run_command, write_file }
 
 const basics: Str = embed "../examples/basics.girih"
+const rosette12: Str = embed "../examples/rosette12.girih"
 
 const tent = """
   tile square A, B, C, D
@@ -141,9 +142,9 @@ const halves = `
   }
   `
 
-fn check_run(design: Str, size: Int, expected: CommandResult) {
+fn check_run(design: Str, size: Int, expected: CommandResult, options: Str = "") {
   scenarios.run(main, autostart: false, files: [("design", design), ("halves", halves)], () => {
-    expect run_command("design --size {size} --use halves") == expected
+    expect run_command("design --size {size} --use halves {options}") == expected
   })
 }
 
@@ -582,4 +583,38 @@ test "a design that uses `glaze` and `white` as names has no glazing" with scena
 
     """
   check_run(design, 100, CommandResult { stdout })
+}
+
+test "--keep-compass says when the opening is the same, and changes no picture" with scenarios {
+  with_tool(() => {
+    stdout = run_command("tent -s 150").stdout.replace("B, through A.", "B, with the same opening.")
+    expect run_command("tent -s 150 --keep-compass") == CommandResult { stdout }
+
+    write_file("basics", basics)
+    write_file("rosette", rosette12)
+    picture = run_command("rosette -s 150 -u basics --svg").stdout
+    expect run_command("rosette -s 150 -u basics --svg --keep-compass")
+      == CommandResult { stdout: picture }
+  })
+}
+
+test "radii that are too close to tell stop only a run that has to compare them" with scenarios {
+  // X is 1e-18 of a side from A, and so 4e-37 farther from D than A is.
+  design = """
+    tile square A, B, C, D
+    X = {"midpoint(A, ".repeat(60)}B{")".repeat(60)}
+    Y = cross(circle(C, D, X), line(A, C), nearest(A))
+    mark D, midpoint(A, B)
+    """
+  with_tool(() => {
+    write_file("basics", basics)
+    write_file("unused", design)
+    write_file("close", "{design}\nmark B, Y")
+    stderr = "girih: two positions are too close to tell whether they coincide\n"
+    expect run_command("close -s 1 -u basics --keep-compass")
+      == CommandResult { exit_code: 1, stderr }
+    for arguments in ["close", "close --keep-compass --svg", "unused --keep-compass"] {
+      expect run_command("{arguments} -s 1 -u basics").exit_code == 0
+    }
+  })
 }

@@ -1,12 +1,18 @@
 // What the apprentice is told to draw and to paint.
+import ./compass { compass_steps }
 import ./figure { Figure }
 import ./merge { merged_segments, merged_steps, restates }
+import ./opening { Radius, openings_of }
 import ./prune { needed_steps }
 import ./step {
   Segment, Step, all_needed, can_be_followed, each_listed_once, each_made_once, is_listed, is_made,
 }
 
-pub type Plan { pub readonly steps: List<Step>, pub readonly segments: List<Segment> }
+pub type Plan {
+  pub readonly steps: List<Step>,
+  pub readonly segments: List<Segment>,
+  keeps_compass: Bool = false,
+}
   claim can_be_followed(@steps, @segments)
   claim all_needed(@steps, @segments)
   claim each_made_once(@steps)
@@ -59,4 +65,22 @@ pub fn Plan.new(figure: Figure, trimmed: [Segment]) -> Plan {
   merged = merged_steps(candidates, figure.atlas.originals)
   segments = merged_segments(trimmed, figure.atlas.originals)
   Plan { steps: needed_steps(merged, segments), segments }
+}
+
+// Returns the plan with circles of one radius drawn together.
+pub fn Plan.keeping_compass(self, figure: Figure) -> Plan {
+  steps = compass_steps(@steps, @segments, openings_of(@radii(figure)))
+  Plan { steps, segments: @segments, keeps_compass: true }
+}
+
+fn Plan.radii(self, figure: Figure) -> List<Radius> {
+  @steps.filter_map(step => {
+    :curve(:circle(circle)) = figure.shape(step.makes) else return none
+    some(Radius { circle: step.makes, length: circle.radius })
+  })
+}
+
+// The apprentice is told to leave the compass as it is for this step.
+pub fn Plan.has_same_opening(self, at: Size) -> Bool {
+  @keeps_compass and compass.keeps_opening(@steps, at)
 }
