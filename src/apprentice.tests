@@ -98,6 +98,9 @@ pub data Paper {
   drawn: Map<Text, Drawn> = Map(),
   used: Set<Text> = Set(),
   painted: List<Stroke> = [],
+  opening: F64? = none,
+  // For each circle that the compass was set for, the points that it was opened between.
+  settings: Map<Text, Stroke> = Map(),
 }
 
 pub fn Paper.outline(self) -> List<Vec> {
@@ -113,6 +116,14 @@ fn Paper.find(edit self, label: Str) -> Drawn {
 fn Paper.point(edit self, label: Str) -> Vec {
   :point(point) = @find(label) else panic("a step uses a curve as a point")
   point
+}
+
+fn Paper.set_compass(edit self, circle: Str, from: Str, to: Str) -> F64 {
+  setting = Stroke { from: @point(from), to: @point(to) }
+  radius = (setting.to - setting.from).length()
+  @settings[circle] = setting
+  @opening = radius
+  radius
 }
 
 fn Paper.corner(self, place: Str) -> Vec {
@@ -148,7 +159,9 @@ fn Paper.construct(edit self, words: [Str]) -> Drawn {
       :line(@point(from), span / span.length())
     }
     ["Draw", "circle", _, "around", center, "through", to] =>
-      :circle(@point(center), (@point(to) - @point(center)).length())
+      :circle(@point(center), @set_compass(words[2], center, to))
+    ["Draw", "circle", _, "around", center, "with", "the", "same", "opening"] =>
+      :circle(@point(center), @opening else panic("the compass hasn't been set"))
     [
       "Draw",
       "circle",
@@ -163,7 +176,7 @@ fn Paper.construct(edit self, words: [Str]) -> Drawn {
       from,
       "to",
       to,
-    ] => :circle(@point(center), (@point(to) - @point(from)).length())
+    ] => :circle(@point(center), @set_compass(words[2], from, to))
     else => panic("a step that can't be understood")
   }
 }

@@ -7,7 +7,9 @@ import ./pattern { check_painted, reflected, repeated, whole_line }
 import ./scale { Side }
 import ./sketch { Unclear, Wish, are_apart, judge }
 import ./syntax { Mistake }
-import ./workshop { check_design, check_glazed_design, instructions_for }
+import ./workshop {
+  check_design, check_glazed_design, check_kept_design, instructions_for, kept_instructions_for,
+}
 
 // An expression, and what the model makes of it.
 data Term { text: Text, shape: Drawn }
@@ -246,6 +248,32 @@ test "a random design gives the model's pattern, under its own names" (seed: u64
 
 test "two circles whose radii differ by 6e-8 of a side are both drawn" {
   check_random_design(12_884_902_042, 0.000001)
+}
+
+test "keeping the compass changes a random design's steps as the model does" (
+  seed: u64,
+  side: Side,
+) {
+  set_time_limit(120s)
+  designer = Designer(seed)
+  check_labels(check_kept_design(designer.source, side), designer.scope)
+  expect kept_instructions_for(designer.source.replace(unused, ""), side)
+    == kept_instructions_for(designer.source, side)
+}
+
+// With many circles and just one mark, it's common for a point to give only a radius.
+test "keeping the compass leaves no unused step in a deep construction" (seed: u64) {
+  var designer = Designer { rng: random.new(seed) }
+  corners = outline(6).map(corner => designer.name(:point(corner)))
+  designer.source = "tile hexagon {corners.join(", ")}\n"
+  for _ in 0..60 {
+    designer.cross() catch Unclear(_) {}
+  }
+
+  for spot in designer.spots()[6..] {
+    far_corner = corners[if spot.at.y > 1 { 0 } else { 3 }]
+    _ = check_kept_design("{designer.source}mark {spot.text}, {far_corner}", 1)
+  }
 }
 
 test "a bad crossing stops a random design at its line" (seed: u64) {

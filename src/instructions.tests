@@ -2,7 +2,9 @@ import ./apprentice { Stroke, Vec, follow, outline }
 import ./glazier { without_glazing }
 import ./pattern { check_painted, reflected, repeated, whole_line }
 import ./syntax { Mistake }
-import ./workshop { check_design, check_glazed_design, instructions_for }
+import ./workshop {
+  check_design, check_glazed_design, check_kept_design, instructions_for, kept_instructions_for,
+}
 
 const star6: Str = embed "../examples/star6.girih"
 const rosette8: Str = embed "../examples/rosette8.girih"
@@ -30,6 +32,27 @@ test "a painter can follow the glazed rosette, which is drawn just as the plain 
   side: Side = each(0.000001, 150, 9_223_372_036_854.775807)
   expect without_glazing(instructions_for(glazed_rosette8, side))
     == instructions_for(rosette8, side)
+}
+
+test "an apprentice can follow each example when the compass is kept" {
+  (source, segments) = each(examples)
+  expect check_kept_design(source, 150).painted.size == segments
+}
+
+test "the twelvefold rosette's 13 radii take 17 settings, since some centers come late" {
+  expect check_kept_design(rosette12, 150).settings.size == 17
+}
+
+test "a corner that only gave a radius isn't marked, so an outline gives its coordinates" {
+  source = """
+    tile square A, B, C, D
+    mark A, cross(circle(A, B), circle(B, C), nearest(D)), B
+    glaze white at C
+    """
+  expect instructions_for(source, 100).ends_with("inside A, P1, B, C, (0.000, 100.000).\n")
+  kept = kept_instructions_for(source, 100)
+  expect not kept.contains("Mark C")
+  expect kept.ends_with("inside A, P1, B, (100.000, 100.000), (0.000, 100.000).\n")
 }
 
 test "what's marked off the tile costs no steps" {

@@ -1,6 +1,7 @@
 // Runs a design, and checks all that the program prints for it.
 import ./apprentice { Paper, follow }
 import ./drawing
+import ./foreman { check_kept_compass }
 import ./glazier { Coat, follow_glazing, without_glazing }
 import ./instructions
 import ./interpreter { Construction }
@@ -22,6 +23,13 @@ pub fn instructions_for(source: Str, side: Side) -> Text {
   instructions.write(made.figure, plan, made.fields(plan), made.names, side)
 }
 
+pub fn kept_instructions_for(source: Str, side: Side) -> Text {
+  made = construct(source)
+  plan = made.plan()
+  kept = plan.keeping_compass(made.figure)
+  instructions.write(made.figure, kept, made.fields(plan), made.names, side)
+}
+
 fn steps_without_coordinates(text: Str) -> List<Str> {
   (_, some(steps)) = text.cut_text("\nSteps") else panic("there are no steps")
   steps.lines().map(line => line.cut(':').0)
@@ -38,6 +46,18 @@ pub fn check_design(source: Str, side: Side) -> Paper {
 
   paper = follow(text, F64(side.units) / 1e6)
   check_picture(drawing.svg(made.figure, plan, fields, side), paper)
+  paper
+}
+
+// The instructions for --keep-compass can be followed, have the steps that they'd have for a side
+// of 1, and differ from the plain ones just as they should. Returns the apprentice's work.
+pub fn check_kept_design(source: Str, side: Side) -> Paper {
+  text = kept_instructions_for(source, side)
+  expect steps_without_coordinates(text)
+    == steps_without_coordinates(kept_instructions_for(source, 1))
+
+  paper = follow(text, F64(side.units) / 1e6)
+  check_kept_compass(paper, follow(instructions_for(source, 1), 1))
   paper
 }
 
