@@ -22,6 +22,24 @@ grep -qx 'Segments (4096)' out
 test "$(grep -c '\. Paint from' out)" = 4096
 "$PROGRAM" large.girih --size 1000 --svg > out
 test "$(tail -n 1 out)" = '</svg>'
+"$PROGRAM" large.girih --size 1000 --keep-compass > out
+grep -qx 'Segments (4096)' out
+test "$(grep 'Draw circle' out | grep -vc 'the same opening')" = 4
+
+# Each of 1,000 radii is measured from a circle around A. Only the first of those has another use.
+{
+  cat turns
+  echo 'procedure advance(P, A, B, O, T) {'
+  echo '  R = cross(circle(A, P), line(A, B), nearest(B))'
+  echo '  return cross(circle(T, A, R), circle(O, A), right_of(T, O))'
+  echo '}'
+  echo 'M0 = cross(circle(A, O), circle(O, A), nearest(B))'
+  for n in $(seq 1000); do echo "M$n = advance(M$((n - 1)), A, B, O, N10)"; done
+  echo 'mark O, M1000'
+} > chain.girih
+"$PROGRAM" chain.girih --size 1000 > plain
+"$PROGRAM" chain.girih --size 1000 --keep-compass > out
+test "$(grep -c 'Draw circle' out)" = "$(($(grep -c 'Draw circle' plain) - 999))"
 
 # 2,048 lines through the center make 4,096 regions, and every other one is glazed.
 {
