@@ -4,8 +4,10 @@ import ./figure { Figure }
 import ./merge { merged_segments, merged_steps, restates }
 import ./opening { Radius, openings_of }
 import ./prune { needed_steps }
+import ./real { noise }
 import ./step {
-  Segment, Step, all_needed, can_be_followed, each_listed_once, each_made_once, is_listed, is_made,
+  Id, Segment, Step, all_needed, can_be_followed, each_listed_once, each_made_once, is_listed,
+  is_made,
 }
 
 pub type Plan {
@@ -69,15 +71,56 @@ pub fn Plan.new(figure: Figure, trimmed: [Segment]) -> Plan {
 
 // Returns the plan with circles of one radius drawn together.
 pub fn Plan.keeping_compass(self, figure: Figure) -> Plan {
+  claim if succeeds { result.segments == @segments }
+  claim if succeeds {
+    every step in result.steps { makes_same_shape(step, @steps, figure) }
+  }
+
   steps = compass_steps(@steps, @segments, openings_of(@radii(figure)))
   Plan { steps, segments: @segments, keeps_compass: true }
 }
 
-fn Plan.radii(self, figure: Figure) -> List<Radius> {
-  @steps.filter_map(step => {
-    :curve(:circle(circle)) = figure.shape(step.makes) else return none
-    some(Radius { circle: step.makes, length: circle.radius })
+// The step is one of `plain`. Or it draws one of their circles around the same center, and opens
+// the compass as they do for a circle of the same radius.
+spec fn makes_same_shape(step: Step, plain: [Step], figure: Figure) -> Bool {
+  :circle(center, from, to) = step.action else return plain.has(step)
+  (any own in plain {
+    own.makes == step.makes and own.action is :circle(middle, _, _) and middle == center
   })
+    and any lender in plain {
+      lender.action is :circle(_, a, b)
+        and a == from
+        and b == to
+        and have_same_radius(lender.makes, step.makes, figure)
+    }
+}
+
+spec fn have_same_radius(first: Id, second: Id, figure: Figure) -> Bool {
+  figure.atlas.shapes.get(first) is some(:curve(:circle(a)))
+    and figure.atlas.shapes.get(second) is some(:curve(:circle(b)))
+    and (a.radius.units() - b.radius.units()).abs() < noise()
+}
+
+fn Plan.radii(self, figure: Figure) -> List<Radius> {
+  claim every step in @steps {
+    if step.action is :circle(_, _, _) {
+      any radius in result { radius.circle == step.makes }
+    }
+  }
+
+  claim every radius in result {
+    figure.atlas.shapes.get(radius.circle) is some(:curve(:circle(circle)))
+      and circle.radius == radius.length
+  }
+
+  var radii = List<Radius>()
+  for step in @steps {
+    if step.action is not :circle(_, _, _) { continue }
+    :circle(circle) = figure.curve(step.makes) else panic("the plan was made from this figure")
+    radii.push(Radius { circle: step.makes, length: circle.radius })
+  }
+
+  radii
 }
 
 // The apprentice is told to leave the compass as it is for this step.
