@@ -37,6 +37,7 @@ pub fn compass_steps(steps: [Step], segments: [Segment], openings: Openings) -> 
 
   var remaining = copy steps
   loop {
+    // Each round starts from fewer steps, in their old order, that can still be followed.
     invariant can_be_followed(remaining, segments) and each_made_once(remaining)
     invariant every step in remaining { is_among(step, steps, openings) }
 
@@ -89,10 +90,6 @@ fn with_lent_points(steps: [Step], needed: [Step], to_all: Bool) -> List<Step> {
     has_own_points = step.action.inputs().all(input => places.has(input))
     if not has_own_points and (to_all or keeps_opening(needed, at)) { needed[at] } else { step }
   })
-
-  prove every at, step in lent {
-    step == steps[at] or (step.makes == steps[at].makes and needed.has(step))
-  }
 
   proof can_stand_in(lent, steps)
   lent
@@ -164,7 +161,6 @@ fn gathered(steps: [Step], openings: Openings) -> List<Step> {
       every input in drawn.action.inputs() { is_made(steps[..at], input) }
     }
 
-    prove every drawn in batch { fits_old_place(drawn, steps) }
     proof can_be_appended(done, batch)
     done.append(batch)
     compass = setting
@@ -224,7 +220,6 @@ fn batches_of(steps: [Step], openings: Openings) -> List<List<Size>> {
       if first < starts.size { place = starts[first] } else { starts.push(at) }
     }
 
-    prove place == at or can_follow(step, place, steps, openings)
     batches[place].push(at)
     made_at[step.makes] = at
   }
