@@ -6,7 +6,7 @@ import ./glazier { is_on, without_glazing }
 import ./mosaic { Cell, cells_of }
 import ./pattern { check_painted, painted_by, reflected, repeated }
 import ./syntax { Mistake }
-import ./workshop { check_glazed_design, instructions_for }
+import ./workshop { check_glazed_design, check_kept_glazing, instructions_for }
 
 // The grid has eight cells each way. On a hexagon it's slanted, and two of its corners are off the
 // tile. Its columns run from b to t, and its rows from l to r.
@@ -127,6 +127,7 @@ test "each spot gets the model's glaze, once" (seed: u64, is_square: Bool) {
   made = check_glazed_design(painter.source)
   check_painted(made.paper, painter.marked)
   expect without_glazing(made.instructions) == unglazed
+  check_kept_glazing(painter.source, made)
 
   by_region = cells.group_by(cell => cell.region)
   expect made.coats.size == if has_elsewhere { by_region.size } else { given.size }

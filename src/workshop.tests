@@ -74,3 +74,20 @@ pub fn check_glazed_design(source: Str) -> Glazed {
   check_glazed_picture(drawing.svg(made.figure, plan, fields, 1_000_000_000_000), paper, coats)
   Glazed { instructions: text, paper, coats }
 }
+
+// With --keep-compass, a painter glazes the same regions in the same order.
+pub fn check_kept_glazing(source: Str, plain: Glazed) {
+  text = kept_instructions_for(source, 1_000_000_000_000)
+  paper = follow(without_glazing(text), 1e12)
+  check_kept_compass(paper, plain.paper)
+
+  coats = follow_glazing(text, paper)
+  expect coats.map(coat => coat.glaze) == plain.coats.map(coat => coat.glaze)
+  for at, coat in coats {
+    expected = plain.coats[at].rings
+    expect coat.rings.map(ring => ring.size) == expected.map(ring => ring.size)
+    for number, ring in coat.rings {
+      for place, corner in ring { expect corner.is_at(expected[number][place]) }
+    }
+  }
+}
