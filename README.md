@@ -11,8 +11,9 @@ apprentice.
     tmp/main examples/glazed_rosette8.girih --use examples/basics.girih --size 150
 
 `--size` is the tile's side, in any unit. `--use` loads a file of procedures, and can be repeated.
-`--svg` prints a picture in place of the steps. The exit code is 1 for a mistake in the
-construction, 2 for a bad option or a file that can't be read, and 3 if the output was lost.
+`--svg` prints a picture in place of the steps. `--keep-compass` draws circles of one radius
+together. The exit code is 1 for a mistake in the construction, 2 for a bad option or a file that
+can't be read, and 3 if the output was lost.
 
 ## A design
 
@@ -118,6 +119,25 @@ Glazes (3)
 - Areas leave out islands and ignore the lines' width. Only the totals are rounded.
 - The picture fills each region with its glaze or with clay, and gives the lines a dark border.
 
+## Keeping the compass
+
+With `--keep-compass`, once the compass is set for a circle, the later circles of that radius follow
+it at once. The other steps keep their order, and circles are numbered as they're now drawn.
+
+```text
+   5. Draw circle C1 around A, through B.
+   6. Draw circle C2 around B, with the same opening.
+   7. Draw line L1 through A and C.
+```
+
+- A circle is never drawn before its center is marked, so a radius may be set more than once. The
+  twelvefold rosette's 13 radii take 17 settings, in place of 44.
+- A point that only gave the radius of a circle with "the same opening" is left out, with all that only
+  it needed. So points and lines may get other numbers too, and an outline may give coordinates in place
+  of a label.
+- The same segments are painted and the same regions glazed, in the same order. `--svg` is unchanged.
+- Radii are compared by length, as finely as positions are. Two that are too close to tell stop the run.
+
 ## What's proved, and what's tested
 
 **Proved,** of the plan that the instructions are printed from:
@@ -128,6 +148,18 @@ Glazes (3)
 - Of the shapes that were merged, only one is constructed. If one is a corner, none is: the corner is
   just marked.
 - It lists the segments that it's given and no others, and no two of them join the same two points.
+
+**Proved,** of the plan that `--keep-compass` makes from that one:
+- It has the same segments in the same order. Every step and segment still uses only what earlier steps
+  made, nothing is made twice, and whatever is made is used.
+- Each step is one of the plain plan's, except that a circle may be opened between the two points that
+  one of the same radius is opened between there. It keeps its center.
+- A circle has "the same opening" just when its two points are those of the last circle.
+- Two radii count as the same just when they differ by less than about 1e-50. Comparing is refused just
+  when some two differ by between that and about 1e-30.
+
+That circles are brought forward, that the compass isn't set twice running to one radius, and that the
+other steps keep their order, is only tested. So are the wording, the glazing and the picture.
 
 **Proved,** of the other stages:
 
@@ -166,6 +198,9 @@ same at every size, that each spot is in just one region, and that glazing chang
 - A simulated painter reads the glazing steps and totals, and checks their rules and the picture. For
   generated designs on a grid, with islands and symmetries, each region and each refusal has to match
   a model that slices the tile into strips. Without its glazing, the text has to be the plain design's.
+- With `--keep-compass`, the apprentice leaves the compass as it is when told to. Its steps have to match
+  a slow model's rearrangement of the plain ones, with none unused, and the painter has to glaze the
+  same regions in the same order. That's done for generated designs too.
 - The apprentice, the painter and the models see only to 1e-9 of a side, and generated designs avoid
   near misses. Those have only hand-written tests.
 - Constructions that double an angle up to 400 times have to match a model with 1,000 bits, or stop.
