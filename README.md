@@ -140,44 +140,45 @@ it at once. The other steps keep their order, and circles are numbered as they'r
 
 ## What's proved, and what's tested
 
-**Proved,** of the plan that the instructions are printed from:
+The proofs are about each stage by itself. Passing one stage's results to the next, and turning the
+steps into words or a picture, is only tested. No proof rules out a crash or a run that never ends.
+
+**Proved,** of the drawing and painting steps:
 - Every step and segment uses only what earlier steps made.
 - Whatever a step makes is used by a later step, or is the end of a segment.
-- Each step is one that the run made, with the same tool and the same inputs, except that a shape may
-  stand in for one that it was merged with.
-- Of the shapes that were merged, only one is constructed. If one is a corner, none is: the corner is
-  just marked.
-- It lists the segments that it's given and no others, and no two of them join the same two points.
+- Each step is one that the design called for, with the same tool and the same points or curves. Shapes
+  that were found to coincide are merged, and count as one.
+- A merged shape is drawn only once. A corner is just marked, and never constructed.
+- The segments that are left after trimming and joining are all painted, and no others. No two of them
+  join the same two points.
 
-**Proved,** of the plan that `--keep-compass` makes from that one:
-- It has the same segments in the same order. Every step and segment still uses only what earlier steps
-  made, nothing is made twice, and whatever is made is used.
-- Each step is one of the plain plan's, except that a circle may be opened between the two points that
-  one of the same radius is opened between there. It keeps its center.
-- A circle has "the same opening" just when its two points are those of the last circle.
-- Two radii count as the same just when they differ by less than about 1e-50. Comparing is refused just
-  when some two differ by between that and about 1e-30.
+**Proved,** of the steps with `--keep-compass`:
+- The same segments are painted, in the same order. Every step and segment still uses only what earlier
+  steps made, nothing is made twice, and whatever is made is used.
+- No step is added or changed, except that a circle may take its opening from the two points of another
+  circle. It keeps its center, and its radius to within about 1e-50 of a side.
+- A circle is found to have "the same opening" just when it's opened between the same two points as the
+  last circle. So leaving the compass as it is gives the right circle.
+- Radii are compared by the rule under Comparing, below.
 
-That circles are brought forward, that the compass isn't set twice running to one radius, and that the
-other steps keep their order, is only tested. So are the wording, the glazing and the picture.
+That the option saves any setting is only tested: that circles are brought forward, and that a circle
+of the last one's radius always gets "the same opening". So are the order of the other steps, and that
+the glazing and the picture stay the same.
 
 **Proved,** of the other stages:
 
 | Stage | What's proved | Where the proof stops |
 |-|-|-|
-| Comparing | A difference below about 1e-50 is zero, one above about 1e-30 has its true sign, and one in between is refused. | How large rounding errors get. |
-| Choosing | A crossing is chosen just when it alone fits, unless a comparison is too close to tell. Otherwise the refusal says whether none fits or several do. Each choice compares the right distances or sides. | Finding the crossings, and measuring those distances. |
+| Comparing | A difference below about 1e-50 is zero, one above about 1e-30 has its true sign, and one in between is refused. | How large rounding errors get, and that the right difference is compared. |
+| Choosing | A crossing is chosen just when it alone fits, unless a comparison is too close to tell. Otherwise the refusal says whether none fits or several do. Each choice compares the right distances or sides. | Finding whether and where two curves meet, and measuring those distances. REVIEWS.md has a tiny circle for which that goes wrong. |
 | Drawing | The shape that the run records for a step is the corner, the line or the circle that the step describes, or a crossing of its two curves. | Working out those shapes. |
 | Merging | A shape is only merged into an earlier one that it coincides with. Shapes that are kept don't coincide, if the search's index files them near each other. Segments that end at one point all get the first of those ends. | Judging whether two shapes coincide, and that the index files such shapes together. |
 | Symmetry | Dropping a symmetry's repeated marks and glaze points loses none and invents none. | Making the copies. |
 | Joining | Each trimmed segment lies within a joined one, and a joined one passes only where a trimmed one does, both to within 1e-50. | Measuring along a line. That no stretch gets two coats is proved only for one line's segments at a time. |
 | Outlines | Each loop that a walk around a region is split into is closed, and passes no point twice. | Finding where segments meet, the walks, that no loop is missed, and which region an island is in. |
 | Glazing | Each region has the glaze of every point that was found in it, or if there's none, the one for `elsewhere`. Glazing is refused just when a point is on a segment or too close to place, or a region is given two glazes. | Finding which region or segment a point is on. |
-| Totals | Each glaze that's used, and bare clay, is listed once, with its regions' count and their exact area less their islands'. The totals add up to the area of all the regions. | Measuring an outline's area, and the totals' order. |
+| Totals | Each glaze that's used, and bare clay, is listed once, with its regions' count and their exact area less their islands'. Before rounding, the totals add up to the area of all the regions. | Measuring an outline's area, and the totals' order. |
 | Printing | Steps or a picture are printed just when the run succeeds. A run that fails doesn't exit with 0. | What's printed, and that a refused crossing fails the whole run. |
-
-The proofs are about calls that finish, so they don't rule out a crash. Passing one stage's results to
-the next is only tested.
 
 **Checked on every run:** each point that's constructed for a copy lands where the symmetry puts it,
 each repeat closes its circle, and each crossing that's constructed comes out the same, to about
