@@ -1052,3 +1052,58 @@ test "an ambiguous crossing stops the run when the compass is kept" with scenari
   stderr = "girih: design:2: ambiguous crossing: the curves meet twice, so choose one\n"
   check_run(design, 100, CommandResult { exit_code: 1, stderr }, "--keep-compass")
 }
+
+// Constructs a point by halving its distance from `toward` again and again.
+fn halved(point: Str, toward: Str, times: Int) -> Text {
+  "{"midpoint({toward}, ".repeat(times)}{point}{")".repeat(times)}"
+}
+
+const big_circle = """
+  tile square A, B, C, D
+  big = circle(A, B)
+  T = cross(big, line(A, C), nearest(C))
+  """
+
+test "a circle that misses another by 1e-26 of a side doesn't touch it" with scenarios {
+  design = """
+    {big_circle}
+    N = {halved("C", "T", 84)}
+    small = circle(N, midpoint(T, N))
+    mark D, cross({each("big, small", "small, big")})
+    """
+  stderr = "girih: design:6: missing crossing: the two curves don't meet\n"
+  check_run(design, 100, CommandResult { exit_code: 1, stderr })
+}
+
+test "a circle with a radius of 2e-17 of a side cuts a large one" with scenarios {
+  design = """
+    {big_circle}
+    small = circle(T, {halved("C", "T", 54)})
+    X = cross({each("big, small", "small, big")}, nearest(D))
+    mark D, T
+    """
+  stdout = """
+    A square tile with sides of 100
+    Trace it on a larger sheet, with an edge at the bottom.
+    Coordinates are (right, up) from its bottom left corner.
+
+    Points (2)
+      D (0.000, 100.000)
+      T (70.711, 70.711)
+
+    Segments (1)
+      D to T, length 76.537
+
+    Steps (8)
+      1. Mark A at the tile's bottom left corner: (0.000, 0.000).
+      2. Mark B at the tile's bottom right corner: (100.000, 0.000).
+      3. Mark C at the tile's top right corner: (100.000, 100.000).
+      4. Mark D at the tile's top left corner: (0.000, 100.000).
+      5. Draw circle big around A, through B.
+      6. Draw line L1 through A and C.
+      7. Mark T at the upper crossing of big and L1: (70.711, 70.711).
+      8. Paint from D to T.
+
+    """
+  check_run(design, 100, CommandResult { stdout })
+}
