@@ -89,6 +89,13 @@ pub fn crossings(first: Curve, second: Curve) -> List<Point> {
   }
 }
 
+// Swapping two curves changes nothing, down to the last bit of rounding error.
+pub proof fn crossings_ignore_order(first: Curve, second: Curve) {
+  claim if crossings(first, second) returns found {
+    crossings(second, first) returns swapped and swapped == found
+  }
+}
+
 fn line_circle_crossings(line: Line, circle: Circle) -> List<Point> {
   middle = line.along(circle.center)
   offsets = chord_ends(circle.radius, line.leftward(circle.center))

@@ -62,3 +62,35 @@ test "a line that misses a circle by a hair doesn't touch it" {
   line = Line.through(Point { x: Real(0), y }, Point { x: Real(1), y })
   expect crossings(:line(line), :circle(Circle { center: Point(0, 0), radius: Real(1) })).is_empty()
 }
+
+// The small circle's radius goes down to about 1e-29.
+type Halvings = Int where 2 <= it <= 96
+
+// How far the small circle's center is outside the large circle, in halves of the small radius.
+type Standoff = Int where -4 <= it <= 4
+
+test "a circle of any size misses, touches or cuts a large one, whichever comes first" (
+  grid: GridCurve,
+  halvings: Halvings,
+  standoff: Standoff,
+) {
+  (center, through) = (Point(grid.x, grid.y), Point(grid.x + grid.dx, grid.y + grid.dy))
+  large = Circle { center, radius: center.distance_to(through) }
+  radius = Real.ratio(1, 2).power(halvings)
+  apart = large.radius.plus(radius.times(Real.ratio(standoff, 2)))
+  small = Circle { center: Line.through(center, through).point_at(apart, Real(0)), radius }
+
+  for (first, second) in [(large, small), (small, large)] {
+    found = crossings(:circle(first), :circle(second))
+    expect found.size == 1 + (2 - standoff.abs()).sign()
+    for point in found {
+      expect [large, small].all(circle => circle.center.distance_to(point).equals(circle.radius))
+    }
+  }
+}
+
+fn Real.power(self, exponent: Int) -> Real {
+  var product = Real(1)
+  for _ in 0..exponent { product = product.times(self) }
+  product
+}
