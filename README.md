@@ -170,7 +170,8 @@ the glazing and the picture stay the same.
 | Stage | What's proved | Where the proof stops |
 |-|-|-|
 | Comparing | A difference below about 1e-50 is zero, one above about 1e-30 has its true sign, and one in between is refused. | How large rounding errors get, and that the right difference is compared. |
-| Choosing | A crossing is chosen just when it alone fits, unless a comparison is too close to tell. Otherwise the refusal says whether none fits or several do. Each choice compares the right distances or sides. | Finding whether and where two curves meet, and measuring those distances. REVIEWS.md has a tiny circle for which that goes wrong. |
+| Crossing | Swapping two curves changes neither the crossings that are found for them, nor whether those are too close to tell. | That those are the true crossings, and judging whether the two are the same curve. |
+| Choosing | A crossing is chosen just when it alone fits, unless a comparison is too close to tell. Otherwise the refusal says whether none fits or several do. Each choice compares the right distances or sides. | Measuring those distances. |
 | Drawing | The shape that the run records for a step is the corner, the line or the circle that the step describes, or a crossing of its two curves. | Working out those shapes. |
 | Merging | A shape is only merged into an earlier one that it coincides with. Shapes that are kept don't coincide, if the search's index files them near each other. Segments that end at one point all get the first of those ends. | Judging whether two shapes coincide, and that the index files such shapes together. |
 | Symmetry | Dropping a symmetry's repeated marks and glaze points loses none and invents none. | Making the copies. |

@@ -35,6 +35,11 @@ pub fn Point.distance_to(self, other: Point) -> Real {
 
 pub fn Point.coincides(self, other: Point) -> Bool { @distance_to(other).is_zero() }
 
+// Puts any two points that aren't identical in some order.
+fn Point.sorts_before(self, other: Point) -> Bool {
+  if @x == other.x { @y.sorts_before(other.y) } else { @x.sorts_before(other.x) }
+}
+
 // The points have to be apart.
 pub fn Line.through(from: Point, to: Point) -> Line {
   offset = to.minus(from)
@@ -82,10 +87,12 @@ pub fn Curve.coincides(self, other: Curve) -> Bool {
 // Curves that touch have one crossing. Curves that coincide have no separate ones to list.
 pub fn crossings(first: Curve, second: Curve) -> List<Point> {
   match (first, second) {
-    (:line(a), :line(b)) => [a.point_at(a.meets_at(b) else return [], Real(0))]
+    (:line(a), :line(b)) if a.sorts_before(b) => line_crossings(a, b)
+    (:line(a), :line(b)) => line_crossings(b, a)
     (:line(line), :circle(circle)) => line_circle_crossings(line, circle)
     (:circle(circle), :line(line)) => line_circle_crossings(line, circle)
-    (:circle(a), :circle(b)) => circle_crossings(a, b)
+    (:circle(a), :circle(b)) if a.sorts_before(b) => circle_crossings(a, b)
+    (:circle(a), :circle(b)) => circle_crossings(b, a)
   }
 }
 
@@ -96,20 +103,39 @@ pub proof fn crossings_ignore_order(first: Curve, second: Curve) {
   }
 }
 
+fn Line.sorts_before(self, other: Line) -> Bool {
+  if @origin == other.origin { return @direction.sorts_before(other.direction) }
+  @origin.sorts_before(other.origin)
+}
+
+// The smaller circle comes first.
+fn Circle.sorts_before(self, other: Circle) -> Bool {
+  if @radius == other.radius { return @center.sorts_before(other.center) }
+  @radius.sorts_before(other.radius)
+}
+
+fn line_crossings(a: Line, b: Line) -> List<Point> {
+  [a.point_at(a.meets_at(b) else return [], Real(0))]
+}
+
 fn line_circle_crossings(line: Line, circle: Circle) -> List<Point> {
   middle = line.along(circle.center)
   offsets = chord_ends(circle.radius, line.leftward(circle.center))
   offsets.map(offset => line.point_at(middle.plus(offset), Real(0)))
 }
 
-fn circle_crossings(a: Circle, b: Circle) -> List<Point> {
-  apart = a.center.distance_to(b.center)
+// The chord is measured in the smaller circle, where it's about as far from the rim as the circles
+// are from touching. In a much larger one, it would be too close to the rim to tell.
+fn circle_crossings(smaller: Circle, larger: Circle) -> List<Point> {
+  proved require not larger.radius.sorts_before(smaller.radius)
+
+  apart = smaller.center.distance_to(larger.center)
   if apart.is_zero() { return [] }
 
-  axis = Line.through(a.center, b.center)
-  squares = apart.squared().plus(a.radius.squared()).minus(b.radius.squared())
+  axis = Line.through(smaller.center, larger.center)
+  squares = apart.squared().plus(smaller.radius.squared()).minus(larger.radius.squared())
   to_chord = squares.over(apart.plus(apart))
-  chord_ends(a.radius, to_chord).map(offset => axis.point_at(to_chord, offset))
+  chord_ends(smaller.radius, to_chord).map(offset => axis.point_at(to_chord, offset))
 }
 
 // Returns where a chord at this distance from a circle's center ends, measured from its middle.

@@ -98,7 +98,13 @@ pub fn Real.exceeds(self, other: Real) -> Bool {
 }
 
 // Unlike `exceeds`, this never fails. It puts numbers that differ by rounding error in some order.
-pub fn Real.sorts_before(self, other: Real) -> Bool { @scaled.compare(other.scaled) < 0 }
+pub fn Real.sorts_before(self, other: Real) -> Bool {
+  // Only identical numbers tie.
+  claim if result { @units() < other.units() } else { @units() > other.units() or self == other }
+
+  proof @scaled.equals_by_value(other.scaled)
+  @scaled.compare(other.scaled) < 0
+}
 
 // Returns the nearest whole number. A half goes up, even if rounding error left it just short.
 pub fn Real.rounded(self) -> Integer {
