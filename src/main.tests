@@ -1107,3 +1107,46 @@ test "a circle with a radius of 2e-17 of a side cuts a large one" with scenarios
     """
   check_run(design, 100, CommandResult { stdout })
 }
+
+// Constructs a point by doubling its distance from `away_from` again and again.
+fn doubled(point: Str, away_from: Str, times: Int) -> Text {
+  "{"double({away_from}, ".repeat(times)}{point}{")".repeat(times)}"
+}
+
+test "a line through two points that are 4e-26 of a side apart leads to no guess" with scenarios {
+  ending = each(
+    "mark B, cross(circle(D, A), line(A, C), left_of(P, Q))",
+    "mark B, cross(circle(D, A), line(A, C), right_of(P, Q))",
+    "mark A, midpoint(C, D)\n"
+      + `reflect across line(P, Q) { glaze green at midpoint(A, midpoint(B, C)) }`,
+    "mark B, cross(line(P, Q), line(A, C))",
+  )
+
+  // P is O again, with a larger rounding error.
+  design = """
+    tile square A, B, C, D
+    procedure double(P, Q) \{ return cross(line(P, Q), circle(Q, P), other_than(P)) }
+    O = midpoint(A, C)
+    P = {doubled(halved("O", "B", 72), "B", 72)}
+    Q = {halved("C", "O", 84)}
+    {ending}
+    """
+  with_tool(() => {
+    write_file("halves", halves)
+    write_file("close", design)
+    result = run_command("close -s 100 -u halves")
+    expect result.exit_code == 1 and result.stdout.is_empty()
+  })
+}
+
+test "a tiny circle that misses a large one by its radius squared doesn't touch it" with scenarios {
+  // X is 5e-26 of a side along the top edge, and so 1e-51 outside the large circle.
+  design = """
+    tile square A, B, C, D
+    X = {halved("C", "D", 84)}
+    N = cross(line(A, X), circle(X, D), farthest(A))
+    mark B, cross(circle(A, D), circle(N, X))
+    """
+  stderr = "girih: design:4: two positions are too close to tell whether they coincide\n"
+  check_run(design, 100, CommandResult { exit_code: 1, stderr })
+}
