@@ -28,6 +28,14 @@ pub spec fn noise() -> Int { 1 << 154 }
 // A difference of at least this many units is real. It's about 1e-30.
 pub spec fn clear_gap() -> Int { 1 << 220 }
 
+// A line through two points that are barely apart divides their rounding errors by that distance.
+// What comes out is still a billion times too small to pass for a real difference. Likewise, the
+// square of a real distance never passes for rounding error.
+pub proof fn rounding_error_cannot_pass_for_a_tilt() {
+  spec tilt = noise() * (1 << fraction_bits) / clear_gap()
+  claim tilt * 1_000_000_000 < clear_gap()
+}
+
 pub fn Real.new(whole: Int) -> Real { Real { scaled: Integer.from_int(whole).shl(fraction_bits) } }
 
 pub fn Real.ratio(numerator: Int, denominator: Int) -> Real {

@@ -1,6 +1,7 @@
 // Constructions that magnify their rounding errors, and never come back to a point to show it.
 import big { Integer }
 import random
+import ./real { TooClose }
 import ./syntax { Mistake }
 import ./workshop { instructions_for }
 
@@ -80,4 +81,81 @@ test "a deep construction gives the true point, or stops if it's very deep" (
   }
 
   expect text.contains("\n  X{doublings} ({coordinate(point.x)}, {coordinate(point.y)})\n")
+}
+
+// P and Q are on the diagonal AC, and F is on it too. Each of these turns on that exactly.
+const uses_of_diagonal: List<Text> = [
+  "mark B, cross(circle(D, A), line(A, C), left_of(P, Q))",
+  "mark B, cross(circle(O, F), line(A, C), right_of(P, Q))",
+  "mark B, cross(line(P, Q), line(A, C))",
+  "mark B, cross(line(P, Q), circle(B, O))",
+  "mark B, cross(circle(P, B), circle(Q, B), nearest(C))",
+  "mark P, Q  mark A, C",
+  "mark line(P, Q)  glaze green at B",
+  "mark line(P, Q)  glaze green at midpoint(A, O)",
+  "mark A, midpoint(C, D)  reflect across line(P, Q) \{ glaze green at midpoint(A, midpoint(B, C)) }",
+  "reflect across line(P, Q) \{ mark A, B }",
+]
+
+// P is the tile's center, and each detour makes its rounding error four times as large.
+fn on_diagonal(detours: Int, halvings: Int, doublings: Int) -> Text {
+  """
+    tile square A, B, C, D
+    procedure double(P, Q) \{ return cross(line(P, Q), circle(Q, P), other_than(P)) }
+    procedure detour(P, B, K) \{ return double(K, double(B, P)) }
+    O = midpoint(A, C)
+    K = double(O, D)
+    P = {"detour(".repeat(detours)}O{", B, K)".repeat(detours)}
+    Q = {"midpoint(O, ".repeat(halvings)}C{")".repeat(halvings)}
+    F = {"double(O, ".repeat(doublings)}C{")".repeat(doublings)}
+
+    """
+}
+
+// Returns the segments' lengths and the glazes' totals, or else why the run stopped.
+fn outcome(design: Str) -> List<Text> {
+  sheet = instructions_for(design, 100) catch failure {
+    return match failure {
+      Mistake(mistake) => [mistake.message]
+      TooClose(too_close) => [too_close.text()]
+      Drifted(drifted) => [drifted.text()]
+    }
+  }
+
+  sheet.lines().filter_map(line => {
+    if line.contains(", area ") {
+      some("{line}")
+    } else {
+      line.cut_text(", length ").1.map(length => "{length}")
+    }
+  })
+}
+
+// Each use has the outcome that it has at an ordinary scale. It may stop instead, but only once the
+// rounding errors have been doubled some 140 times in all.
+fn check_diagonal(detours: Int, halvings: Int, doublings: Int) {
+  for use in uses_of_diagonal {
+    found = outcome(on_diagonal(detours, halvings, doublings) + use)
+    if found == [TooClose {}.text()] or found == [Drifted {}.text()] {
+      expect 2 * detours + halvings + doublings > 140
+    } else {
+      expect found == outcome(on_diagonal(0, 1, 0) + use)
+    }
+  }
+}
+
+type Detours = Int where 0 <= it <= 80
+type Halvings = Int where 0 <= it <= 98
+
+test "close points with large rounding errors give the true outcome, or stop" (
+  detours: Detours,
+  halvings: Halvings,
+) {
+  set_time_limit(120s)
+  check_diagonal(detours, halvings, 0)
+}
+
+test "the closest points with the largest rounding errors give the true outcome, or stop" {
+  set_time_limit(120s)
+  check_diagonal(each(70..80), 98, 0)
 }
