@@ -11,7 +11,8 @@
 ## Rules that must always hold
 1. No step asks me to use a point, a line or a circle that I haven't drawn yet.
 2. I'm never told to draw something that the painted pattern doesn't need.
-3. The program never guesses a crossing. If there's none, or more than one fits, the run stops.
+3. The program never guesses a crossing, however small a circle is or however close two points are.
+   If there's none, or more than one fits, the run stops.
 4. No segment is listed twice, and no point, line or circle is drawn twice.
 5. All that was marked inside the tile is painted, and nothing outside it.
 6. If I follow the steps with a compass and a ruler, I arrive at the listed coordinates.
@@ -23,6 +24,7 @@
 11. When I'm told "the same opening", leaving the compass as it is gives the right circle.
 12. With or without `--keep-compass`, I paint the same segments and glaze the same regions, in the
     same order.
+13. Swapping the two curves of a `cross` never changes whether they meet, or where.
 
 ## Other rules
 - Segments that overlap in part are joined, so that no stretch gets two coats. Segments that only
@@ -38,13 +40,12 @@
 - A symmetry builds its copies only from the corners, and from what its own marks and its mirror or
   turn were constructed from. So an unused construction changes no step, though it may lend a name.
   A mark in its block may serve to build other copies, even if all of its own miss the tile.
-- Positions within about 1e-50 of a side coincide, and those more than about 1e-30 apart don't. In
+- Positions within about 1e-69 of a side coincide, and those more than about 1e-30 apart don't. In
   between, the run stops.
-- The run also stops once a point's rounding error passes about 1e-50 of a side, even if the pattern
+- The run also stops once a point's rounding error passes about 1e-69 of a side, even if the pattern
   doesn't need that point. A construction that doubles its error some 150 times gets there.
-- Curves that cut less than about 1e-30 into each other stop the run too, unless their crossings are
-  within about 1e-30 of each other, which counts as touching. Some 120 doublings of a true touch's
-  rounding error get there.
+- Curves that miss or cut each other by less than about 1e-30 stop the run too. Below about 1e-69 they
+  touch, unless their crossings would be more than about 1e-30 apart.
 - The instructions keep the names that were given outside blocks and procedures. Other points, lines
   and circles are numbered P1, L1 and C1, skipping names that are taken.
 - A file is UTF-8, and its lines may end with LF, CR LF or CR.
@@ -58,7 +59,7 @@
 - A point on the tile's edge is ambiguous where a painted segment runs along the edge or ends on it.
 - An island is all that a region surrounds in one piece, however many regions that's divided into.
 - A glazed design also stops if the painted segments' crossings, a point and a segment's line, or the
-  heights that put its regions and corners in order, are between about 1e-50 and 1e-30 of a side apart.
+  heights that put its regions and corners in order, are between about 1e-69 and 1e-30 of a side apart.
 - With `--keep-compass`, a circle that can't follow at once, for want of its center, follows the next
   circle of its radius that it can. If there's none, it stays in its place, and others may follow it.
 - A circle that's left out with `--keep-compass` brings none forward. If another then has to set the

@@ -138,6 +138,12 @@ it at once. The other steps keep their order, and circles are numbered as they'r
 - The same segments are painted and the same regions glazed, in the same order. `--svg` is unchanged.
 - Radii are compared by length, as finely as positions are. Two that are too close to tell stop the run.
 
+## Very close points
+
+Positions within about 1e-69 of a side coincide, and those more than about 1e-30 apart don't. In
+between, the run stops as too close to tell. It also stops once any point's rounding error passes about
+1e-69 of a side. So a line through even the closest two points is true to about 1e-39 of a radian.
+
 ## What's proved, and what's tested
 
 The proofs are about each stage by itself. Passing one stage's results to the next, and turning the
@@ -156,7 +162,7 @@ steps into words or a picture, is only tested. No proof rules out a crash or a r
 - The same segments are painted, in the same order. Every step and segment still uses only what earlier
   steps made, nothing is made twice, and whatever is made is used.
 - No step is added or changed, except that a circle may take its opening from the two points of another
-  circle. It keeps its center, and its radius to within about 1e-50 of a side.
+  circle. It keeps its center, and its radius to within about 1e-69 of a side.
 - A circle is found to have "the same opening" just when it's opened between the same two points as the
   last circle. So leaving the compass as it is gives the right circle.
 - Radii are compared by the rule under Comparing, below.
@@ -169,13 +175,13 @@ the glazing and the picture stay the same.
 
 | Stage | What's proved | Where the proof stops |
 |-|-|-|
-| Comparing | A difference below about 1e-50 is zero, one above about 1e-30 has its true sign, and one in between is refused. | How large rounding errors get, and that the right difference is compared. |
+| Comparing | A difference below about 1e-69 is zero, one above about 1e-30 has its true sign, and one in between is refused. The first limit is at least a billion times smaller than the square of the second. | How large rounding errors get, and that the right difference is compared. |
 | Crossing | Swapping two curves changes neither the crossings that are found for them, nor whether those are too close to tell. | That those are the true crossings, and judging whether the two are the same curve. |
 | Choosing | A crossing is chosen just when it alone fits, unless a comparison is too close to tell. Otherwise the refusal says whether none fits or several do. Each choice compares the right distances or sides. | Measuring those distances. |
 | Drawing | The shape that the run records for a step is the corner, the line or the circle that the step describes, or a crossing of its two curves. | Working out those shapes. |
 | Merging | A shape is only merged into an earlier one that it coincides with. Shapes that are kept don't coincide, if the search's index files them near each other. Segments that end at one point all get the first of those ends. | Judging whether two shapes coincide, and that the index files such shapes together. |
 | Symmetry | Dropping a symmetry's repeated marks and glaze points loses none and invents none. | Making the copies. |
-| Joining | Each trimmed segment lies within a joined one, and a joined one passes only where a trimmed one does, both to within 1e-50. | Measuring along a line. That no stretch gets two coats is proved only for one line's segments at a time. |
+| Joining | Each trimmed segment lies within a joined one, and a joined one passes only where a trimmed one does, both to within 1e-69. | Measuring along a line. That no stretch gets two coats is proved only for one line's segments at a time. |
 | Outlines | Each loop that a walk around a region is split into is closed, and passes no point twice. | Finding where segments meet, the walks, that no loop is missed, and which region an island is in. |
 | Glazing | Each region has the glaze of every point that was found in it, or if there's none, the one for `elsewhere`. Glazing is refused just when a point is on a segment or too close to place, or a region is given two glazes. | Finding which region or segment a point is on. |
 | Totals | Each glaze that's used, and bare clay, is listed once, with its regions' count and their exact area less their islands'. Before rounding, the totals add up to the area of all the regions. | Measuring an outline's area, and the totals' order. |
@@ -183,9 +189,9 @@ the glazing and the picture stay the same.
 
 **Checked on every run:** each point that's constructed for a copy lands where the symmetry puts it,
 each repeat closes its circle, and each crossing that's constructed comes out the same, to about
-1e-50, on a tile of another size. That estimates the rounding errors, but doesn't bound them. The
+1e-69, on a tile of another size. That estimates the rounding errors, but doesn't bound them. The
 copies of a glaze's points, and the crossings of painted segments, aren't repeated in that way. The
-regions' areas have to add up to the tile's, to about 1e-50.
+regions' areas have to add up to the tile's, to about 1e-69.
 
 **Only tested:** the last column above, trimming, the language, the labels, that the steps are the
 same at every size, that each spot is in just one region, and that glazing changes no other step.
@@ -204,5 +210,8 @@ same at every size, that each spot is in just one region, and that glazing chang
   a slow model's rearrangement of the plain ones, with none unused, and the painter has to glaze the
   same regions in the same order. That's done for generated designs too.
 - The apprentice, the painter and the models see only to 1e-9 of a side, and generated designs avoid
-  near misses. Those have only hand-written tests.
+  near misses. Those have tests of their own.
+- Circles with radii down to 1e-29 have to miss, touch or cut a large one as they should, in either order.
+- Two points as close as 2e-30, with rounding errors up to the limit, are used for choices, crossings,
+  mirrors, marks and glazes. The outcome has to be the one at an ordinary scale, or the run has to stop.
 - Constructions that double an angle up to 400 times have to match a model with 1,000 bits, or stop.

@@ -48,12 +48,12 @@ test "a shape that's nudged is merged, too close to tell, or kept apart" {
   var atlas = Atlas(), nudge = each(Point(1, 0), Point(0, -1))
   id = atlas.add(shape_of(kind, from, to))
 
-  places = each(28, 33, 47, 52)
+  places = each(28, 33, 47, 52, 66, 71)
   for _ in 0..places { nudge = nudge.times(Real.ratio(1, 10)) }
   nudged = shape_of(kind, if moves_both_points { from.plus(nudge) } else { from }, to.plus(nudge))
   match places {
     28 => expect atlas.find(nudged) is none
-    52 => expect atlas.find(nudged) == id
+    71 => expect atlas.find(nudged) == id
     else => expect atlas.find(nudged) fails real.TooClose {}
   }
 }

@@ -28,10 +28,7 @@ pub fn Point.dot(self, other: Point) -> Real { @x.times(other.x).plus(@y.times(o
 
 pub fn Point.turned_left(self) -> Point { Point { x: @y.negated(), y: @x } }
 
-pub fn Point.distance_to(self, other: Point) -> Real {
-  offset = other.minus(self)
-  offset.dot(offset).sqrt()
-}
+pub fn Point.distance_to(self, other: Point) -> Real { other.x.minus(@x).hypot(other.y.minus(@y)) }
 
 pub fn Point.coincides(self, other: Point) -> Bool { @distance_to(other).is_zero() }
 
@@ -143,7 +140,7 @@ fn chord_ends(radius: Real, from_center: Real) -> List<Real> {
   match radius.minus(from_center.abs()).sign() {
     :negative => []
     :zero => {
-      // A chord that's only 1e-50 inside its circle is still 1e-25 long.
+      // In a huge circle, a chord that's inside by no more than rounding error may still be long.
       if from_center.abs().sorts_before(radius)
           and half_chord(radius, from_center).is_clearly_nonzero() {
         fail TooClose {}

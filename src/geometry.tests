@@ -63,6 +63,13 @@ test "a line that misses a circle by a hair doesn't touch it" {
   expect crossings(:line(line), :circle(Circle { center: Point(0, 0), radius: Real(1) })).is_empty()
 }
 
+test "a line that cuts a huge circle by no more than rounding error doesn't touch it" {
+  radius = Real(1_000_000_000_000_000)
+  y = radius.minus(Real.ratio(1, 10).power(70))
+  line = Line.through(Point { x: Real(0), y }, Point { x: Real(1), y })
+  expect crossings(:line(line), :circle(Circle { center: Point(0, 0), radius })) fails TooClose {}
+}
+
 // The small circle's radius goes down to about 1e-29.
 type Halvings = Int where 2 <= it <= 96
 

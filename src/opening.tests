@@ -1,6 +1,6 @@
 import ./real { TooClose }
 
-// A length is `whole + gaps / 2^101 + specks / 2^167`. Two gaps are just enough to be a real
+// A length is `whole + gaps / 2^101 + specks / 2^231`. Two gaps are just enough to be a real
 // difference, and two specks are just too much to be rounding error.
 data Length { whole: Few, gaps: Few = 0, specks: Few = 0 }
 type Few = Int where 0 <= it <= 2
@@ -12,7 +12,7 @@ fn halved(count: Int, times: Int) -> Real {
 }
 
 fn Length.real(self) -> Real {
-  Real(@whole).plus(halved(@gaps, 101)).plus(halved(@specks, 167))
+  Real(@whole).plus(halved(@gaps, 101)).plus(halved(@specks, 231))
 }
 
 fn openings_for(lengths: [Length]) -> Openings {

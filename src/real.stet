@@ -1,13 +1,13 @@
-// Numbers with about 96 decimal places.
+// Numbers with about 115 decimal places.
 //
 // A construction keeps asking whether two things coincide or touch, and its rounding errors can
 // double with each step. An F64 would give wrong answers after a few dozen such steps.
 import big { Integer }
 
-const fraction_bits = 320
+const fraction_bits = 384
 
-// Below about 1e-50, a difference is rounding error. Above about 1e-30, it's real.
-const noise_bits = fraction_bits - 166
+// Below about 1e-69, a difference is rounding error. Above about 1e-30, it's real.
+const noise_bits = fraction_bits - 230
 const certain_bits = fraction_bits - 100
 
 pub type Real { scaled: Integer }
@@ -22,11 +22,11 @@ pub fn TooClose.text(self) -> Text { "two positions are too close to tell whethe
 // The number's exact value, in units of its last bit.
 pub spec fn Real.units(self) -> Int { @scaled.value() }
 
-// A difference of fewer units than this is rounding error. It's about 1e-50.
+// A difference of fewer units than this is rounding error. It's about 1e-69.
 pub spec fn noise() -> Int { 1 << 154 }
 
 // A difference of at least this many units is real. It's about 1e-30.
-pub spec fn clear_gap() -> Int { 1 << 220 }
+pub spec fn clear_gap() -> Int { 1 << 284 }
 
 // A line through two points that are barely apart divides their rounding errors by that distance.
 // What comes out is still a billion times too small to pass for a real difference. Likewise, the
@@ -66,6 +66,13 @@ pub fn Real.sqrt(self) -> Real {
   require not @scaled.negative
 
   Real { scaled: @scaled.magnitude.shl(fraction_bits).sqrt().to_integer() }
+}
+
+// Returns the square root of the sum of two squares. Those aren't rounded, or a tiny length would
+// lose many of its digits.
+pub fn Real.hypot(self, other: Real) -> Real {
+  squares = @scaled.mul(@scaled).add(other.scaled.mul(other.scaled))
+  Real { scaled: squares.magnitude.sqrt().to_integer() }
 }
 
 // Every geometric decision comes down to this, so it fails where it would have to guess.

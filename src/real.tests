@@ -20,8 +20,13 @@ test "rounding error is ignored" (a: u32, b: i32) {
 test "a tiny number is real, noise, or too close to tell" {
   expect tenth_to_the(29).sign() == :positive
   expect tenth_to_the(29).negated().sign() == :negative
-  expect tenth_to_the(each(31, 49)).sign() fails TooClose {}
-  expect tenth_to_the(51).sign() == :zero
+  expect tenth_to_the(each(31, 49, 51, 69)).sign() fails TooClose {}
+  expect tenth_to_the(70).sign() == :zero
+}
+
+test "a tiny length keeps its digits" (places: u8) {
+  unit = tenth_to_the(Int(places) % 100)
+  expect unit.times(Real(3)).hypot(unit.times(Real(-4))) == unit.times(Real(5))
 }
 
 test "a half rounds up, however it was reached" {
