@@ -159,3 +159,8 @@ test "the closest points with the largest rounding errors give the true outcome,
   set_time_limit(120s)
   check_diagonal(each(70..80), 98, 0)
 }
+
+test "a crossing that's far away isn't guessed from two close points" {
+  design = on_diagonal(73, 98, 45) + "mark B, cross(circle(O, F), line(A, C), right_of(P, Q))"
+  expect outcome(design) == [Drifted {}.text()]
+}
