@@ -88,6 +88,7 @@ const uses_of_diagonal: List<Text> = [
   "mark B, cross(circle(D, A), line(A, C), left_of(P, Q))",
   "mark B, cross(circle(O, F), line(A, C), right_of(P, Q))",
   "mark B, cross(line(P, Q), line(A, C))",
+  "mark cross(line(P, Q), circle(O, F), nearest(F)), A  glaze green at O",
   "mark B, cross(line(P, Q), circle(B, O))",
   "mark B, cross(circle(P, B), circle(Q, B), nearest(C))",
   "mark P, Q  mark A, C",
@@ -132,12 +133,15 @@ fn outcome(design: Str) -> List<Text> {
 }
 
 // Each use has the outcome that it has at an ordinary scale. It may stop instead, but only once the
-// rounding errors have been doubled some 140 times in all.
+// rounding errors have been doubled some 140 times in all. Going farther doubles both a point's own
+// error and what a tilt does to it.
 fn check_diagonal(detours: Int, halvings: Int, doublings: Int) {
   for use in uses_of_diagonal {
-    found = outcome(on_diagonal(detours, halvings, doublings) + use)
+    // F may stop the run by itself, so it's only made far where it's used.
+    found =
+      outcome(on_diagonal(detours, halvings, if use.contains("F") { doublings } else { 0 }) + use)
     if found == [TooClose {}.text()] or found == [Drifted {}.text()] {
-      expect 2 * detours + halvings + doublings > 140
+      expect 2 * detours + halvings + 2 * doublings > 140
     } else {
       expect found == outcome(on_diagonal(0, 1, 0) + use)
     }
@@ -146,18 +150,20 @@ fn check_diagonal(detours: Int, halvings: Int, doublings: Int) {
 
 type Detours = Int where 0 <= it <= 80
 type Halvings = Int where 0 <= it <= 98
+type Outward = Int where 0 <= it <= 100
 
 test "close points with large rounding errors give the true outcome, or stop" (
   detours: Detours,
   halvings: Halvings,
+  doublings: Outward,
 ) {
   set_time_limit(120s)
-  check_diagonal(detours, halvings, 0)
+  check_diagonal(detours, halvings, doublings)
 }
 
 test "the closest points with the largest rounding errors give the true outcome, or stop" {
   set_time_limit(120s)
-  check_diagonal(each(70..80), 98, 0)
+  check_diagonal(each(70..80), 98, each(0, 20, 70))
 }
 
 test "a crossing that's far away isn't guessed from two close points" {
