@@ -143,6 +143,7 @@ it at once. The other steps keep their order, and circles are numbered as they'r
 Positions within about 1e-69 of a side coincide, and those more than about 1e-30 apart don't. In
 between, the run stops as too close to tell. It also stops once any point's rounding error passes about
 1e-69 of a side. So a line through even the closest two points is true to about 1e-39 of a radian.
+If a construction has a point more than a million sides away, the limit on errors shrinks in proportion.
 
 ## What's proved, and what's tested
 
@@ -213,5 +214,6 @@ same at every size, that each spot is in just one region, and that glazing chang
   near misses. Those have tests of their own.
 - Circles with radii down to 1e-29 have to miss, touch or cut a large one as they should, in either order.
 - Two points as close as 2e-30, with rounding errors up to the limit, are used for choices, crossings,
-  mirrors, marks and glazes. The outcome has to be the one at an ordinary scale, or the run has to stop.
+  mirrors, marks and glazes, and up to 1e30 sides away. The outcome has to be the one at an ordinary
+  scale, or the run has to stop.
 - Constructions that double an angle up to 400 times have to match a model with 1,000 bits, or stop.

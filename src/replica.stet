@@ -9,7 +9,15 @@ import ./step { Action, Id }
 // digits would be the same.
 const side = Real.ratio(1_000_003, 999_983)
 
-pub type Replica { shapes: List<Shape> = [] }
+// A rounding error may tilt a line, which matters more the farther away that's used. So once a
+// point is more than a million sides away, all errors have to be smaller in proportion.
+const reach_weight = Real.ratio(1, 1_000_000)
+
+pub type Replica {
+  shapes: List<Shape> = [],
+  worst_error: Real = Real(0),
+  reach: Real = Real(0),  // how far the farthest point is from the first corner
+}
 
 // Rounding errors have grown so large that a point's position can't be trusted.
 pub data Drifted {}
@@ -35,13 +43,23 @@ pub fn Replica.follow(edit self, action: Action, shape: Shape) {
   @shapes.push(repeated)
 }
 
-fn Replica.crossing_at(self, first: Id, second: Id, expected: Point) -> Point {
+fn Replica.crossing_at(edit self, first: Id, second: Id, expected: Point) -> Point {
   {
     crossings = geometry.crossings(@curve(first), @curve(second))
-    crossings.first_where(crossing => crossing.coincides(expected)) else fail Drifted {}
+    found = crossings.first_where(crossing => crossing.coincides(expected)) else fail Drifted {}
+    @worst_error = widened(@worst_error, found.minus(expected))
+    @reach = widened(@reach, found)
+    if not @worst_error.times(@reach.times(reach_weight)).is_zero() { fail Drifted {} }
+    found
   } catch TooClose(_) {
     fail Drifted {}
   }
+}
+
+// Returns the bound, or the offset's rough length if that's larger.
+fn widened(bound: Real, offset: Point) -> Real {
+  length = offset.x.abs().plus(offset.y.abs())
+  if bound.sorts_before(length) { length } else { bound }
 }
 
 fn enlarged(shape: Shape) -> Point {
