@@ -83,12 +83,10 @@ test "a deep construction gives the true point, or stops if it's very deep" (
   expect text.contains("\n  X{doublings} ({coordinate(point.x)}, {coordinate(point.y)})\n")
 }
 
-// P and Q are on the diagonal AC, and F is on it too. Each of these turns on that exactly.
-const uses_of_diagonal: List<Text> = [
+// P and Q are exactly on the diagonal AC, and each of these depends on that.
+const near_uses: List<Text> = [
   "mark B, cross(circle(D, A), line(A, C), left_of(P, Q))",
-  "mark B, cross(circle(O, F), line(A, C), right_of(P, Q))",
   "mark B, cross(line(P, Q), line(A, C))",
-  "mark cross(line(P, Q), circle(O, F), nearest(F)), A  glaze green at O",
   "mark B, cross(line(P, Q), circle(B, O))",
   "mark B, cross(circle(P, B), circle(Q, B), nearest(C))",
   "mark P, Q  mark A, C",
@@ -96,6 +94,12 @@ const uses_of_diagonal: List<Text> = [
   "mark line(P, Q)  glaze green at midpoint(A, O)",
   "mark A, midpoint(C, D)  reflect across line(P, Q) \{ glaze green at midpoint(A, midpoint(B, C)) }",
   "reflect across line(P, Q) \{ mark A, B }",
+]
+
+// F is on the diagonal too, and may be far off the tile.
+const far_uses: List<Text> = [
+  "mark B, cross(circle(O, F), line(A, C), right_of(P, Q))",
+  "mark cross(line(P, Q), circle(O, F), nearest(F)), A  glaze green at O",
 ]
 
 // P is the tile's center, and each detour makes its rounding error four times as large.
@@ -132,19 +136,15 @@ fn outcome(design: Str) -> List<Text> {
   })
 }
 
-// Each use has the outcome that it has at an ordinary scale. It may stop instead, but only once the
+// A use has the outcome that it has at an ordinary scale. It may stop instead, but only once the
 // rounding errors have been doubled some 140 times in all. Going farther doubles both a point's own
 // error and what a tilt does to it.
-fn check_diagonal(detours: Int, halvings: Int, doublings: Int) {
-  for use in uses_of_diagonal {
-    // F may stop the run by itself, so it's only made far where it's used.
-    found =
-      outcome(on_diagonal(detours, halvings, if use.contains("F") { doublings } else { 0 }) + use)
-    if found == [TooClose {}.text()] or found == [Drifted {}.text()] {
-      expect 2 * detours + halvings + 2 * doublings > 140
-    } else {
-      expect found == outcome(on_diagonal(0, 1, 0) + use)
-    }
+fn check_diagonal(use: Str, detours: Int, halvings: Int, doublings: Int) {
+  found = outcome(on_diagonal(detours, halvings, doublings) + use)
+  if found == [TooClose {}.text()] or found == [Drifted {}.text()] {
+    expect 2 * detours + halvings + 2 * doublings > 140
+  } else {
+    expect found == outcome(on_diagonal(0, 1, 0) + use)
   }
 }
 
@@ -153,17 +153,27 @@ type Halvings = Int where 0 <= it <= 98
 type Outward = Int where 0 <= it <= 100
 
 test "close points with large rounding errors give the true outcome, or stop" (
+  pick: u8,
   detours: Detours,
   halvings: Halvings,
   doublings: Outward,
 ) {
   set_time_limit(120s)
-  check_diagonal(detours, halvings, doublings)
+  check_diagonal(near_uses[Int(pick) % near_uses.size], detours, halvings, 0)
+  check_diagonal(far_uses[Int(pick) % far_uses.size], detours, halvings, doublings)
 }
 
 test "the closest points with the largest rounding errors give the true outcome, or stop" {
   set_time_limit(120s)
-  check_diagonal(each(70..80), 98, each(0, 20, 70))
+  detours = each(70..80)
+  for use in near_uses { check_diagonal(use, detours, 98, 0) }
+  for use in far_uses {
+    for doublings in [0, 20, 70] { check_diagonal(use, detours, 98, doublings) }
+  }
+}
+
+test "close points with small rounding errors don't stop the run" {
+  check_diagonal(each(near_uses), 0, each(78, 98), 0)
 }
 
 test "a crossing that's far away isn't guessed from two close points" {
