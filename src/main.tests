@@ -1150,3 +1150,87 @@ test "a tiny circle that misses a large one by its radius squared doesn't touch 
   stderr = "girih: design:4: two positions are too close to tell whether they coincide\n"
   check_run(design, 100, CommandResult { exit_code: 1, stderr })
 }
+
+test "a name with a Cyrillic Р takes the label with a Latin P" with scenarios {
+  design = `
+    tile square A, B, C, D
+    procedure midpoint(P, Q) {
+      around_p = circle(P, Q)
+      around_q = circle(Q, P)
+      across = line(cross(around_p, around_q, left_of(P, Q)), cross(around_p, around_q, right_of(P, Q)))
+      return cross(line(P, Q), across)
+    }
+    Р1 = midpoint(A, B)
+    mark Р1, midpoint(C, D)
+    `
+  stdout = """
+    A square tile with sides of 100
+    Trace it on a larger sheet, with an edge at the bottom.
+    Coordinates are (right, up) from its bottom left corner.
+
+    Points (2)
+      Р1 (50.000, 0.000)
+      P4 (50.000, 100.000)
+
+    Segments (1)
+      Р1 to P4, length 100.000
+
+    Steps (14)
+       1. Mark A at the tile's bottom left corner: (0.000, 0.000).
+       2. Mark B at the tile's bottom right corner: (100.000, 0.000).
+       3. Mark C at the tile's top right corner: (100.000, 100.000).
+       4. Mark D at the tile's top left corner: (0.000, 100.000).
+       5. Draw circle C1 around A, through B.
+       6. Draw circle C2 around B, through A.
+       7. Mark P2 at the upper crossing of C1 and C2: (50.000, 86.603).
+       8. Mark P3 at the lower crossing of C1 and C2: (50.000, -86.603).
+       9. Draw line L1 through P2 and P3.
+      10. Draw line L2 through A and B.
+      11. Mark Р1 at the crossing of L2 and L1: (50.000, 0.000).
+      12. Draw line L3 through C and D.
+      13. Mark P4 at the crossing of L3 and L1: (50.000, 100.000).
+      14. Paint from Р1 to P4.
+
+    """
+  with_tool(() => {
+    write_file("design", design)
+    expect run_command("design -s 100") == CommandResult { stdout }
+  })
+}
+
+test "a name with a Cyrillic С takes the label with a Latin C, when the compass is kept too"
+    with scenarios {
+  design = """
+    tile square A, B, C, D
+    С1 = cross(circle(A, B), line(A, C), nearest(C))
+    С3 = circle(D, A)
+    mark С1, cross(circle(B, A), line(B, D), nearest(D))
+    """
+  stdout = """
+    A square tile with sides of 100
+    Trace it on a larger sheet, with an edge at the bottom.
+    Coordinates are (right, up) from its bottom left corner.
+
+    Points (2)
+      С1 (70.711, 70.711)
+      P1 (29.289, 70.711)
+
+    Segments (1)
+      С1 to P1, length 41.421
+
+    Steps (11)
+       1. Mark A at the tile's bottom left corner: (0.000, 0.000).
+       2. Mark B at the tile's bottom right corner: (100.000, 0.000).
+       3. Mark C at the tile's top right corner: (100.000, 100.000).
+       4. Mark D at the tile's top left corner: (0.000, 100.000).
+       5. Draw circle C2 around A, through B.
+       6. Draw circle C4 around B, with the same opening.
+       7. Draw line L1 through A and C.
+       8. Mark С1 at the upper crossing of C2 and L1: (70.711, 70.711).
+       9. Draw line L2 through B and D.
+      10. Mark P1 at the upper crossing of C4 and L2: (29.289, 70.711).
+      11. Paint from С1 to P1.
+
+    """
+  check_run(design, 100, CommandResult { stdout }, "--keep-compass")
+}
