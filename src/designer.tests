@@ -32,9 +32,15 @@ fn Designer.pick<T: Copy>(edit self, items: [T]) -> T {
   @rng.choice(items) else panic("there's always something to pick")
 }
 
+const cyrillic_er = "\u{420}"
+const cyrillic_es = "\u{421}"
+
+// What the apprentice sees on paper.
+fn look_of(name: Str) -> Text { name.replace(cyrillic_er, "P").replace(cyrillic_es, "C") }
+
 // Most names look like the labels that the program hands out, whatever they name.
 fn Designer.name(edit self, shape: Drawn) -> Text {
-  stem = @pick(["P", "L", "C", "o'rta"])
+  stem = @pick(["P", "L", "C", "o'rta", cyrillic_er, cyrillic_es])
   var number = 1 + @rng.below(4)
   while @scope.any(term => term.text == "{stem}{number}") { number += 1 }
   @scope.push(Term { text: "{stem}{number}", shape })
@@ -213,9 +219,10 @@ fn Designer.new(seed: u64) -> Designer {
   designer
 }
 
-// A shape has the first name that the designer gave it, or else the next number that isn't taken.
+// A shape has the first name that the designer gave it, or else the next number that doesn't look
+// like any name.
 fn check_labels(paper: Paper, named: [Term]) {
-  var taken = Set.of(named.map(term => term.text))
+  var taken = Set.of(named.map(term => look_of(term.text)))
   for label, drawn in paper.drawn {
     if named.first_where(term => term.shape.is_same(drawn)) is some(term) {
       expect label == term.text
