@@ -50,6 +50,10 @@ A design begins with `tile square` or `tile hexagon`, and a name for each corner
 from the bottom left. There are no coordinates, so everything else is constructed from the corners.
 `name = …` names a point or a curve, once and before it's used. `#` begins a comment.
 
+What has no name is numbered P1, L1 or C1, skipping the names that are taken. A name with a Cyrillic
+Р or С takes the label with the Latin P or C, though `Р1` and `P1` are still two names. No other
+look-alikes are caught.
+
 | Write | For |
 |-|-|
 | `line(P, Q)` | the endless line through two points |
@@ -200,7 +204,7 @@ same at every size, that each spot is in just one region, and that glazing chang
   picture has to show just what it drew and painted, and the steps have to be those for a size of 1.
   That's done for the examples and for generated designs, at sizes from the smallest to the largest.
 - Generated designs have chosen crossings, unused constructions, nested procedures and symmetries,
-  and names such as P1 and L1. They have to paint just what a separate model does, and a bad crossing
+  and names such as P1, L1 and a Cyrillic Р1. They have to paint just what a separate model does, and a bad crossing
   that's put into one has to stop the run at its line.
 - Unused constructions, and a segment that's marked again, mustn't change the steps. The proofs alone
   would let them, since a longer way to a point is still one in which every step is used.

@@ -43,17 +43,21 @@ fn labels_for(figure: Figure, plan: Plan, names: Scope) -> Map<Id, Text> {
   var labels = Map<Id, Text>(), last_numbers = Map<Text, Int>()
   for name, id in names { _ = labels.get_or_insert(figure.atlas.originals[id], name) }
 
+  taken = Set.of(names.map((name, _) => in_latin_letters(name)))
   for step in plan.steps {
     if labels.has(step.makes) { continue }
     letter = label_letter(figure.shape(step.makes))
     edit number = last_numbers.get_or_insert(letter, 0)
     number += 1
-    while names.has("{letter}{number}") { number += 1 }
+    while taken.has("{letter}{number}") { number += 1 }
     labels[step.makes] = "{letter}{number}"
   }
 
   labels
 }
+
+// On paper, the Cyrillic letters Er and Es can't be told from a label's P and C.
+fn in_latin_letters(name: Str) -> Text { name.replace("\u{420}", "P").replace("\u{421}", "C") }
 
 fn label_letter(shape: Shape) -> Text {
   match shape {
