@@ -1234,3 +1234,40 @@ test "a name with a Cyrillic С takes the label with a Latin C, when the compass
     """
   check_run(design, 100, CommandResult { stdout }, "--keep-compass")
 }
+
+test "Uzbek names print with the apostrophes that they were typed with" with scenarios {
+  design = """
+    tile square A, B, C, D
+    o‘rta = cross(line(A, C), line(B, D))
+    yo‘l = line(A, B)
+    ma’no = cross(circle(A, o‘rta), yo‘l, nearest(B))
+    mark o‘rta, ma’no
+    """
+  stdout = """
+    A square tile with sides of 100
+    Trace it on a larger sheet, with an edge at the bottom.
+    Coordinates are (right, up) from its bottom left corner.
+
+    Points (2)
+      o‘rta (50.000, 50.000)
+      ma’no (70.711, 0.000)
+
+    Segments (1)
+      o‘rta to ma’no, length 54.120
+
+    Steps (11)
+       1. Mark A at the tile's bottom left corner: (0.000, 0.000).
+       2. Mark B at the tile's bottom right corner: (100.000, 0.000).
+       3. Mark C at the tile's top right corner: (100.000, 100.000).
+       4. Mark D at the tile's top left corner: (0.000, 100.000).
+       5. Draw line L1 through A and C.
+       6. Draw line L2 through B and D.
+       7. Mark o‘rta at the crossing of L1 and L2: (50.000, 50.000).
+       8. Draw line yo‘l through A and B.
+       9. Draw circle C1 around A, through o‘rta.
+      10. Mark ma’no at the right crossing of C1 and yo‘l: (70.711, 0.000).
+      11. Paint from o‘rta to ma’no.
+
+    """
+  check_run(design, 100, CommandResult { stdout })
+}
