@@ -53,6 +53,11 @@ test "a name is given once, before it's used" {
   }
 }
 
+test "names that only look alike are different names" {
+  expect painted("o'r = A  o‘r = B  o’r = C  mark o'r, o‘r, o’r") == ["0,0 100,0", "100,0 100,100"]
+  expect painted("P1 = A  \u{420}1 = B  mark P1, \u{420}1") == ["0,0 100,0"]
+}
+
 test "a tool refuses what it can't use" {
   expect complaint("mark A") == "f:2: expected a line, but `A` is a point"
   expect complaint("mark circle(A, B)") == "f:2: expected a line, but `circle(...)` is a circle"

@@ -35,6 +35,17 @@ test "line ends change neither a file's statements nor their line numbers" (seed
 
 test "a name may begin with a keyword" { expect complaint("tile square A\nmarkaz = A") is none }
 
+const apostrophes: List<Text> = ["'", "\u{2bb}", "\u{2018}", "\u{2019}"]
+
+test "any apostrophe may be anywhere in any name, and is kept as it was typed" {
+  name = each("o'rta", "tog'", "'a", "'", "mark'", "g''1", "Б'").replace("'", each(apostrophes))
+  text = "tile square {name}\nprocedure {name}({name}) \{}\n{name} = {name}({name})"
+  design = parse_design("f", text)
+  expect design.header.corners == [name]
+  expect design.procedures[0].name == name and design.procedures[0].parameters == [name]
+  expect design.body[0].command == :assign([name], :call(Call { name, arguments: [:name(name)] }))
+}
+
 test "a slip is reported with its line" {
   expect complaint("")
     == "f:1: expected a first line such as `tile square A, B, C, D`, but found the end of the file"
