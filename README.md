@@ -50,6 +50,9 @@ A design begins with `tile square` or `tile hexagon`, and a name for each corner
 from the bottom left. There are no coordinates, so everything else is constructed from the corners.
 `name = …` names a point or a curve, once and before it's used. `#` begins a comment.
 
+A name has letters, digits, `_` and the apostrophes `'`, `‘` and `’`, and doesn't begin with a digit.
+It prints as it was typed, and names with different apostrophes are different names.
+
 What has no name is numbered P1, L1 or C1, skipping the names that are taken. A name with a Cyrillic
 Р or С takes the label with the Latin P or C, though `Р1` and `P1` are still two names. No other
 look-alikes are caught.

@@ -200,7 +200,9 @@ fn Parser.name(edit self) -> Text {
 fn Parser.next_word(edit self) -> Text {
   _ = @input.skip_to_token()
   var ahead = copy @input
-  ahead.eat_chars_while(char => unicode.is_letter(char) or char is '0'..='9' | '_' | '\'')
+  ahead.eat_chars_while(
+    char => unicode.is_letter(char) or char is '0'..='9' | '_' | '\'' | '‘' | '’'
+  )
 }
 
 fn Parser.eat_word(edit self, word: Str) -> Bool { @next_word() == word and @input.eat(word) }
