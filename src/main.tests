@@ -1271,3 +1271,34 @@ test "Uzbek names print with the apostrophes that they were typed with" with sce
     """
   check_run(design, 100, CommandResult { stdout })
 }
+
+test "the point that follows a half turn is the one that it started from" with scenarios {
+  design = """
+    tile square A, B, C, D
+    O = midpoint(A, C)
+    mark B, next_around(O, A, C)
+    """
+  stdout = """
+    A square tile with sides of 100
+    Trace it on a larger sheet, with an edge at the bottom.
+    Coordinates are (right, up) from its bottom left corner.
+
+    Points (2)
+      A (0.000, 0.000)
+      B (100.000, 0.000)
+
+    Segments (1)
+      B to A, length 100.000
+
+    Steps (3)
+      1. Mark A at the tile's bottom left corner: (0.000, 0.000).
+      2. Mark B at the tile's bottom right corner: (100.000, 0.000).
+      3. Paint from B to A.
+
+    """
+  with_tool(() => {
+    write_file("basics", basics)
+    write_file("design", design)
+    expect run_command("design -s 100 -u basics") == CommandResult { stdout }
+  })
+}
