@@ -109,6 +109,31 @@ test "a damaged design is refused, or can still be followed" (at: u16, from: u16
   _ = follow(text, 150)
 }
 
+// Twelve stops on a circle around the hexagon's center, counterclockwise from the one toward A.
+fn stop_text(stop: Int) -> Text {
+  corners = ["A", "B", "C", "D", "E", "F", "A"]
+  toward = if stop % 2 == 0 {
+    "{corners[stop / 2]}"
+  } else {
+    "midpoint({corners[stop / 2]}, {corners[stop / 2 + 1]})"
+  }
+
+  "cross(ring, line(O, {toward}), nearest({toward}))"
+}
+
+test "next_around takes one more equal step, of any size and in either direction" {
+  (start, step) = (each(0, 1, 8), each(1..12))
+  design = """
+    tile hexagon A, B, C, D, E, F
+    O = midpoint(A, D)
+    ring = circle(O, midpoint(O, A))
+    mark O, next_around(O, {stop_text(start)}, {stop_text((start + step) % 12)})
+    """
+  center = outline(6)[3] / 2
+  spokes = repeated([Stroke { from: center, to: center / 2 }], 12, center)
+  check_painted(check_design(design, 1), [spokes[(start + 2 * step) % 12]])
+}
+
 // The rest of this file compares layers of marks and symmetries with a model. They use only seven
 // points, so that marks often coincide and overlap.
 
