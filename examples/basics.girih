@@ -22,9 +22,9 @@ procedure parallel(P, Q, R) {
   return line(R, cross(circle(R, P, Q), circle(Q, P, R), farthest(P)))
 }
 
-# The point that follows P and Q in equal steps around O.
+# The point that follows P and Q in equal steps around O. After a half turn, that's P again.
 procedure next_around(O, P, Q) {
-  return cross(circle(O, P), circle(Q, P), other_than(P))
+  return cross(circle(O, P), circle(Q, P), farthest(P))
 }
 
 # One petal of a rosette around O. M is its tip, and N is the next petal's.
