@@ -1,13 +1,5 @@
 # Notes
 
-## Open questions
-- With `--keep-compass`, a circle whose center isn't marked yet can't be brought forward (rule 1), so
-  the compass may be set to one radius several times. Should the steps that mark the center come
-  forward too? For now they keep their order, as the ticket asks.
-- A point that only gave a circle its radius isn't needed once that circle has "the same opening"
-  (rule 2). For now it's left out, so points and lines may be numbered differently with the option.
-  Should they keep the plain sheet's numbers, with gaps?
-
 ## Rules that must always hold
 1. No step asks me to use a point, a line or a circle that I haven't drawn yet.
 2. I'm never told to draw something that the painted pattern doesn't need.
@@ -19,7 +11,7 @@
 7. A pattern has the same steps at every size.
 8. Every spot between the lines is in exactly one region, which is glazed once or left bare. So the
    areas, before rounding, add up to the tile's.
-9. The program never guesses which region or which glaze I meant.
+9. The program never guesses which region or which glaze I meant, however close two points are.
 10. Glazing adds no drawing or painting step and changes none, though it may lend a point's name.
 11. When I'm told "the same opening", leaving the compass as it is gives the right circle.
 12. With or without `--keep-compass`, I paint the same segments and glaze the same regions, in the
@@ -40,14 +32,12 @@
 - A symmetry builds its copies only from the corners, and from what its own marks and its mirror or
   turn were constructed from. So an unused construction changes no step, though it may lend a name.
   A mark in its block may serve to build other copies, even if all of its own miss the tile.
-- Positions within about 1e-69 of a side coincide, and those more than about 1e-30 apart don't. In
-  between, the run stops.
-- The run also stops once a point's rounding error passes about 1e-69 of a side, even if the pattern
-  doesn't need that point. A construction that doubles its error some 150 times gets there.
+- A point's rounding error stops the run even if the pattern doesn't need that point. A construction
+  that doubles its error some 150 times reaches the limit.
 - Curves that miss or cut each other by less than about 1e-30 stop the run too. Below about 1e-69 they
   touch, unless their crossings would be more than about 1e-30 apart.
-- The instructions keep the names that were given outside blocks and procedures. Other points, lines
-  and circles are numbered P1, L1 and C1, skipping names that are taken.
+- The instructions keep the names that were given outside blocks and procedures. Only those take a
+  label, even if the sheet doesn't use them.
 - A file is UTF-8, and its lines may end with LF, CR LF or CR.
 - A size has at most six decimal places. Lengths are printed with three, or more for a size below 100.
 - A procedure has at least one parameter, and can't call itself. Calls nest at most 1,000 deep, and

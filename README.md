@@ -137,11 +137,14 @@ it at once. The other steps keep their order, and circles are numbered as they'r
    7. Draw line L1 through A and C.
 ```
 
-- A circle is never drawn before its center is marked, so a radius may be set more than once. The
-  twelvefold rosette's 13 radii take 17 settings, in place of 44.
+- A circle is never drawn before its center is marked, and the steps that mark the center keep their
+  order. So a radius may be set more than once. The twelvefold rosette's 13 radii take 17 settings, in
+  place of 44.
 - A point that only gave the radius of a circle with "the same opening" is left out, with all that only
-  it needed. So points and lines may get other numbers too, and an outline may give coordinates in place
-  of a label.
+  it needed. Each sheet is numbered without gaps, so points and lines may get other numbers too, and an
+  outline may give coordinates in place of a label.
+- A circle that sets the compass may be opened between other points than on the plain sheet, if its own
+  are left out. The radius is the same.
 - The same segments are painted and the same regions glazed, in the same order. `--svg` is unchanged.
 - Radii are compared by length, as finely as positions are. Two that are too close to tell stop the run.
 
