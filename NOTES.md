@@ -33,7 +33,7 @@
   turn were constructed from. So an unused construction changes no step, though it may lend a name.
   A mark in its block may serve to build other copies, even if all of its own miss the tile.
 - A point's rounding error stops the run even if the pattern doesn't need that point. A construction
-  that doubles its error some 150 times reaches the limit.
+  that doubles its error some 160 times reaches the limit.
 - Curves that miss or cut each other by less than about 1e-30 stop the run too. Below about 1e-69 they
   touch, unless their crossings would be more than about 1e-30 apart.
 - The instructions keep the names that were given outside blocks and procedures. Only those take a

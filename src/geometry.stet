@@ -1,6 +1,8 @@
 // Points, lines and circles, and where they cross. Lengths are in sides of the tile, and y goes up.
 import ./real { Real, TooClose }
 
+const one_half = Real.ratio(1, 2)
+
 pub data Point { x: Real, y: Real }
 
 // A line has no ends. Its direction has length 1.
@@ -130,8 +132,10 @@ fn circle_crossings(smaller: Circle, larger: Circle) -> List<Point> {
   if apart.is_zero() { return [] }
 
   axis = Line.through(smaller.center, larger.center)
-  squares = apart.squared().plus(smaller.radius.squared()).minus(larger.radius.squared())
-  to_chord = squares.over(apart.plus(apart))
+
+  // Dividing comes first, since the product of two tiny lengths would lose many of its digits.
+  ratio = larger.radius.minus(smaller.radius).over(apart)
+  to_chord = apart.minus(ratio.times(larger.radius.plus(smaller.radius))).times(one_half)
   chord_ends(smaller.radius, to_chord).map(offset => axis.point_at(to_chord, offset))
 }
 
@@ -156,5 +160,5 @@ fn chord_ends(radius: Real, from_center: Real) -> List<Real> {
 }
 
 fn half_chord(radius: Real, from_center: Real) -> Real {
-  radius.squared().minus(from_center.squared()).sqrt()
+  radius.minus(from_center).geometric_mean(radius.plus(from_center))
 }

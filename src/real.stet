@@ -1,10 +1,10 @@
-// Numbers with about 115 decimal places.
+// Numbers with about 118 decimal places.
 //
 // A construction keeps asking whether two things coincide or touch, and its rounding errors can
 // double with each step. An F64 would give wrong answers after a few dozen such steps.
 import big { Integer }
 
-const fraction_bits = 384
+const fraction_bits = 392
 
 // Below about 1e-69, a difference is rounding error. Above about 1e-30, it's real.
 const noise_bits = fraction_bits - 230
@@ -23,10 +23,10 @@ pub fn TooClose.text(self) -> Text { "two positions are too close to tell whethe
 pub spec fn Real.units(self) -> Int { @scaled.value() }
 
 // A difference of fewer units than this is rounding error. It's about 1e-69.
-pub spec fn noise() -> Int { 1 << 154 }
+pub spec fn noise() -> Int { 1 << 162 }
 
 // A difference of at least this many units is real. It's about 1e-30.
-pub spec fn clear_gap() -> Int { 1 << 284 }
+pub spec fn clear_gap() -> Int { 1 << 292 }
 
 // A line through two points that are barely apart divides their rounding errors by that distance.
 // What comes out is still a billion times too small to pass for a real difference. Likewise, the
@@ -73,6 +73,13 @@ pub fn Real.sqrt(self) -> Real {
 pub fn Real.hypot(self, other: Real) -> Real {
   squares = @scaled.mul(@scaled).add(other.scaled.mul(other.scaled))
   Real { scaled: squares.magnitude.sqrt().to_integer() }
+}
+
+// Returns the square root of a product, which isn't rounded either.
+pub fn Real.geometric_mean(self, other: Real) -> Real {
+  require not @scaled.negative and not other.scaled.negative
+
+  Real { scaled: @scaled.mul(other.scaled).magnitude.sqrt().to_integer() }
 }
 
 // Every geometric decision comes down to this, so it fails where it would have to guess.

@@ -76,7 +76,7 @@ test "a deep construction gives the true point, or stops if it's very deep" (
   }
 
   text = instructions_for("{design}mark O, X{doublings}", 2) catch Mistake(_) {
-    expect doublings > 140
+    expect doublings > 150
     return
   }
 
@@ -148,7 +148,7 @@ fn check_diagonal(use: Str, detours: Int, halvings: Int, doublings: Int) {
   }
 }
 
-type Detours = Int where 0 <= it <= 80
+type Detours = Int where 0 <= it <= 84
 type Halvings = Int where 0 <= it <= 98
 type Outward = Int where 0 <= it <= 100
 
@@ -165,7 +165,7 @@ test "close points with large rounding errors give the true outcome, or stop" (
 
 test "the closest points with the largest rounding errors give the true outcome, or stop" {
   set_time_limit(120s)
-  detours = each(70..80)
+  detours = each(70..84)
   for use in near_uses { check_diagonal(use, detours, 98, 0) }
   for use in far_uses {
     for doublings in [0, 20, 70] { check_diagonal(use, detours, 98, doublings) }

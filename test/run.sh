@@ -62,6 +62,23 @@ test "$(grep -c '\. Glaze green inside' out)" = 2048
 "$PROGRAM" chords.girih --size 1000 > out
 grep -qx '  white: [0-9]\{5\} regions, area 1000000.000' out
 
+# Each square's corners are a quarter of the way along the last one's sides, down to 1e-26 of a side.
+{
+  echo 'tile square a0, b0, c0, d0'
+  echo 'procedure apex(P, Q) { return cross(circle(P, Q), circle(Q, P), left_of(P, Q)) }'
+  echo 'procedure half(P, Q) { return cross(line(P, Q), line(apex(P, Q), apex(Q, P))) }'
+  echo 'procedure quarter(P, Q) { return half(P, half(P, Q)) }'
+  for n in $(seq 255); do
+    for side in 'a b' 'b c' 'c d' 'd a'; do
+      from=${side% *}$((n - 1)) to=${side#* }$((n - 1))
+      echo "${side% *}$n = quarter($from, $to)"
+    done
+  done
+  echo 'mark a0, a255'
+} > whirl.girih
+"$PROGRAM" whirl.girih --size 1000 > out
+grep -qx '  a255 (500.000, 500.000)' out
+
 # Instructions that were cut short mustn't pass for whole ones.
 if [ -w /dev/full ]; then
   code=0
