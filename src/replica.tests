@@ -180,3 +180,24 @@ test "a crossing that's far away isn't guessed from two close points" {
   design = on_diagonal(73, 98, 45) + "mark B, cross(circle(O, F), line(A, C), right_of(P, Q))"
   expect outcome(design) == [Drifted {}.text()]
 }
+
+// Two circles have very close centers and barely cut each other, at X and at its mirror image. The
+// dead end is the first of them again, but around `center`, which is O with a rounding error.
+fn check_twin_circle(detours: Int, center: Str, toward: Str) {
+  start = on_diagonal(detours, 0, 0) + """
+    E = midpoint(B, C)
+    M = midpoint(O, E)
+    N = {"midpoint(O, ".repeat(96)}E{")".repeat(96)}
+    X = {"midpoint(M, ".repeat(46)}{toward}{")".repeat(46)}
+
+    """
+  ending = "mark A, cross(circle(O, X), circle(N, X), other_than(X))"
+  expect instructions_for("{start}circle({center}, O, X)\n{ending}", 1).lines().last_items(2)
+    == instructions_for(start + ending, 1).lines().last_items(2)
+}
+
+const opposite_error = "double(double(B, P), midpoint(O, D))"
+
+test "an unused circle doesn't turn the upper of two close crossings into the lower" {
+  check_twin_circle(78, opposite_error, "B")
+}
