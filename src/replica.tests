@@ -201,3 +201,8 @@ const opposite_error = "double(double(B, P), midpoint(O, D))"
 test "an unused circle doesn't turn the upper of two close crossings into the lower" {
   check_twin_circle(78, opposite_error, "B")
 }
+
+test "an unused circle's rounding error, of any size or sign, changes no crossing's word" {
+  set_time_limit(120s)
+  check_twin_circle(each(0, 40, 70, 75, 79), each("P", opposite_error), each("B", "C"))
+}
