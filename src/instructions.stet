@@ -146,11 +146,14 @@ fn Sheet.radius(self, center: Id, from: Id, to: Id) -> Text {
 fn Sheet.which_crossing(self, id: Id, first: Id, second: Id) -> Text {
   if @figure.curve(first) is :line(_) and @figure.curve(second) is :line(_) { return "crossing" }
 
+  [a, b] =
+    geometry.crossings(@figure.curve(first), @figure.curve(second)) else return "touching point"
+
+  // The point may have been found from curves that were merged into these, and so had other
+  // rounding errors. It needn't coincide with either crossing.
   point = @figure.point(id)
-  crossings = geometry.crossings(@figure.curve(first), @figure.curve(second))
-  other =
-    crossings.first_where(crossing => not crossing.coincides(point)) else return "touching point"
-  "{main_direction(point.minus(other))} crossing"
+  is_at_a = point.distance_to(a).sorts_before(point.distance_to(b))
+  "{main_direction(if is_at_a { a.minus(b) } else { b.minus(a) })} crossing"
 }
 
 fn main_direction(offset: Point) -> Text {
