@@ -187,7 +187,7 @@ the glazing and the picture stay the same.
 | Stage | What's proved | Where the proof stops |
 |-|-|-|
 | Comparing | A difference below about 1e-69 is zero, one above about 1e-30 has its true sign, and one in between is refused. The first limit is at least a billion times smaller than the square of the second. | How large rounding errors get, and that the right difference is compared. |
-| Crossing | Swapping two curves changes neither the crossings that are found for them, nor whether those are too close to tell. | That those are the true crossings, and judging whether the two are the same curve. |
+| Crossing | Swapping two curves changes neither which crossings are found, nor whether it's too close to tell. | That those are the true crossings, and judging whether the two are the same curve. |
 | Choosing | A crossing is chosen just when it alone fits, unless a comparison is too close to tell. Otherwise the refusal says whether none fits or several do. Each choice compares the right distances or sides. | Measuring those distances. |
 | Drawing | The shape that the run records for a step is the corner, the line or the circle that the step describes, or a crossing of its two curves. | Working out those shapes. |
 | Merging | A shape is only merged into an earlier one that it coincides with. Shapes that are kept don't coincide, if the search's index files them near each other. Segments that end at one point all get the first of those ends. | Judging whether two shapes coincide, and that the index files such shapes together. |
@@ -210,8 +210,8 @@ same at every size, that each spot is in just one region, and that glazing chang
   picture has to show just what it drew and painted, and the steps have to be those for a size of 1.
   That's done for the examples and for generated designs, at sizes from the smallest to the largest.
 - Generated designs have chosen crossings, unused constructions, nested procedures and symmetries,
-  and names such as P1, L1 and a Cyrillic Р1. They have to paint just what a separate model does, and a bad crossing
-  that's put into one has to stop the run at its line.
+  and names such as P1, L1 and a Cyrillic Р1. They have to paint just what a separate model does, and
+  a bad crossing that's put into one has to stop the run at its line.
 - Unused constructions, and a segment that's marked again, mustn't change the steps. The proofs alone
   would let them, since a longer way to a point is still one in which every step is used.
 - A simulated painter reads the glazing steps and totals, and checks their rules and the picture. For
