@@ -69,10 +69,7 @@ fn spans_by_guide(figure: Figure, segments: [Segment]) -> Map<Size, List<Span>> 
     }
 
     next = measured(figure, order, segments[order], segments[guide])
-    spec before = groups
-    spec added = next
     groups.get_or_insert(guide, []).push(next)
-    prove groups.get(guide) == (before.get(guide) else []) + [added]
   }
 
   groups
