@@ -26,7 +26,7 @@ pub fn Point.times(self, factor: Real) -> Point {
   Point { x: @x.times(factor), y: @y.times(factor) }
 }
 
-pub fn Point.dot(self, other: Point) -> Real { @x.times(other.x).plus(@y.times(other.y)) }
+pub fn Point.dot(self, other: Point) -> Real { Real.sum_of_products(@x, other.x, @y, other.y) }
 
 pub fn Point.turned_left(self) -> Point { Point { x: @y.negated(), y: @x } }
 

@@ -54,6 +54,11 @@ pub fn Real.times(self, other: Real) -> Real {
   Real { scaled: @scaled.mul(other.scaled).shr(fraction_bits) }
 }
 
+// Returns a * b + c * d, with just one rounding.
+pub fn Real.sum_of_products(a: Real, b: Real, c: Real, d: Real) -> Real {
+  Real { scaled: a.scaled.mul(b.scaled).add(c.scaled.mul(d.scaled)).shr(fraction_bits) }
+}
+
 pub fn Real.squared(self) -> Real { @times(self) }
 
 pub fn Real.over(self, divisor: Real) -> Real {

@@ -46,9 +46,10 @@ pub fn Replica.follow(edit self, action: Action, shape: Shape) {
 fn Replica.crossing_at(edit self, first: Id, second: Id, expected: Point) -> Point {
   {
     crossings = geometry.crossings(@curve(first), @curve(second))
-    found = crossings.first_where(crossing => crossing.coincides(expected)) else fail Drifted {}
-    @worst_error = widened(@worst_error, found.minus(expected))
-    @reach = widened(@reach, found)
+    found = crossings.first_where(crossing => rough_length(crossing.minus(expected)).is_zero())
+      else fail Drifted {}
+    @worst_error = larger(@worst_error, rough_length(found.minus(expected)))
+    @reach = larger(@reach, rough_length(found))
     if not @worst_error.times(@reach.times(reach_weight)).is_zero() { fail Drifted {} }
     found
   } catch TooClose(_) {
@@ -56,10 +57,11 @@ fn Replica.crossing_at(edit self, first: Id, second: Id, expected: Point) -> Poi
   }
 }
 
-// Returns the bound, or the offset's rough length if that's larger.
-fn widened(bound: Real, offset: Point) -> Real {
-  length = offset.x.abs().plus(offset.y.abs())
-  if bound.sorts_before(length) { length } else { bound }
+// This is within one and a half times the true length, and needs no square root.
+fn rough_length(offset: Point) -> Real { offset.x.abs().plus(offset.y.abs()) }
+
+fn larger(a: Real, b: Real) -> Real {
+  if a.sorts_before(b) { b } else { a }
 }
 
 fn enlarged(shape: Shape) -> Point {
