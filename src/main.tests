@@ -1,5 +1,5 @@
 // These tests run the real main on a simulated machine.
-import server/scenarios { CommandResult, run_command, write_file }
+import server/scenarios { CommandResult, run_command }
 
 const basics: Str = embed "../examples/basics.girih"
 const rosette12: Str = embed "../examples/rosette12.girih"
@@ -12,16 +12,44 @@ const tent = """
   mark line(B, P1)
   """
 
-fn with_tool(scene: fn()) {
-  scenarios.run(main, autostart: false, files: [("tent", tent)], scene)
+// This takes other steps than the `midpoint` in basics.girih.
+const halves = `
+  procedure midpoint(P, Q) {
+    left = cross(circle(P, Q), circle(Q, P), left_of(P, Q))
+    right = cross(circle(P, Q), circle(Q, P), right_of(P, Q))
+    return cross(line(P, Q), line(left, right))
+  }
+  `
+
+// Runs the program on a disk that has the files `design`, `basics` and `halves`, and any `others`.
+fn girih(arguments: Str, design: Str, others: [(Str, [u8])] = []) -> CommandResult {
+  var files: List<(Str, [u8])> = [("design", design), ("basics", basics), ("halves", halves)]
+  files.extend(others)
+  var outcome: CommandResult? = none
+  scenarios.run(main, autostart: false, files: files, () => { outcome = run_command(arguments) })
+  outcome else panic("the scene runs the command")
 }
 
-test "a design becomes coordinates and numbered steps" with scenarios {
+// A run that prints the sheet's heading, and then exactly these sections.
+fn sheet(tile: Str, size: Str, sections: Str) -> CommandResult {
   stdout = """
-    A square tile with sides of 150
+    A {tile} tile with sides of {size}
     Trace it on a larger sheet, with an edge at the bottom.
     Coordinates are (right, up) from its bottom left corner.
 
+    {sections}
+
+    """
+  CommandResult { stdout }
+}
+
+// A run that's stopped by a mistake in the design, and prints nothing but this message.
+fn stopped(message: Str) -> CommandResult {
+  CommandResult { exit_code: 1, stderr: "girih: {message}\n" }
+}
+
+test "a design becomes coordinates and numbered steps" with scenarios {
+  sections = """
     Points (4)
       A (0.000, 0.000)
       B (150.000, 0.000)
@@ -45,19 +73,13 @@ test "a design becomes coordinates and numbered steps" with scenarios {
       10. Mark P2 at the crossing of L1 and L2: (63.397, 150.000).
       11. Paint from A to P1.
       12. Paint from B to P2.
-
     """
-  with_tool(() => {
-    expect run_command("tent --size 150") == CommandResult { stdout }
-  })
+  expect girih("design --size 150", tent) == sheet("square", "150", sections)
 }
 
 test "a mistake stops the run before anything is printed" with scenarios {
-  with_tool(() => {
-    write_file("bad", "{tent}\nX = cross(line(A, B), line(C, D))")
-    stderr = "girih: bad:6: missing crossing: the two curves don't meet\n"
-    expect run_command("bad -s 1") == CommandResult { exit_code: 1, stderr }
-  })
+  expect girih("design -s 1", "{tent}\nX = cross(line(A, B), line(C, D))")
+    == stopped("design:6: missing crossing: the two curves don't meet")
 }
 
 test "marks that are too close to trim stop the run, with no line to blame" with scenarios {
@@ -68,84 +90,56 @@ test "marks that are too close to trim stop the run, with no line to blame" with
     Y = cross(circle(D, A, X), circle(A, B), nearest(C))
     mark A, Y
     """
-  with_tool(() => {
-    write_file("basics", basics)
-    write_file("close", design)
-    stderr = "girih: two positions are too close to tell whether they coincide\n"
-    expect run_command("close -s 1 -u basics") == CommandResult { exit_code: 1, stderr }
-  })
+  expect girih("design -s 1 -u basics", design)
+    == stopped("two positions are too close to tell whether they coincide")
 }
 
 test "a bad size or a missing file is refused" with scenarios {
-  with_tool(() => {
-    for arguments in ["tent", "tent -s 0", "tent -s -1", "tent -s big"] {
-      result = run_command(arguments)
-      expect result.exit_code == 2 and result.stdout.is_empty()
-    }
+  for arguments in ["design", "design -s 0", "design -s -1", "design -s big"] {
+    result = girih(arguments, tent)
+    expect result.exit_code == 2 and result.stdout.is_empty()
+  }
 
-    stderr = "girih: \"x\": no such file or folder\n"
-    expect run_command("x -s 1") == CommandResult { exit_code: 2, stderr }
-  })
+  stderr = "girih: \"x\": no such file or folder\n"
+  expect girih("x -s 1", tent) == CommandResult { exit_code: 2, stderr }
 }
 
 test "libraries supply procedures, and their mistakes name their own file" with scenarios {
-  with_tool(() => {
-    write_file("inner", `procedure join(P, Q) { mark P, Q }`)
-    write_file("outer", `procedure vee(P, Q, R) { join(P, Q) join(Q, R) }`)
-    write_file("good", "tile square A, B, C, D\nvee(A, C, B)")
-    write_file("bad", "tile square A, B, C, D\nvee(A, C, C)")
-    expect run_command("good -s 1 --use outer --use inner").stdout.contains("Segments (2)")
-
-    stderr = """
-      girih: inner:1: two different points are needed, but these coincide
-        called from outer:1
-        called from bad:2
-
-      """
-    expect run_command("bad -s 1 -u outer -u inner") == CommandResult { exit_code: 1, stderr }
-    expect run_command("good -s 1 -u bad").stderr
-      == "girih: bad:1: expected `procedure`, but found `tile`\n"
-  })
+  (good, bad) = ("tile square A, B, C, D\nvee(A, C, B)", "tile square A, B, C, D\nvee(A, C, C)")
+  libraries: List<(Str, [u8])> = [
+    ("inner", `procedure join(P, Q) { mark P, Q }`),
+    ("outer", `procedure vee(P, Q, R) { join(P, Q) join(Q, R) }`),
+  ]
+  expect girih("design -s 1 --use outer --use inner", good, libraries).stdout
+    .contains("Segments (2)")
+  expect girih("design -s 1 -u outer -u inner", bad, libraries) == stopped("""
+    inner:1: two different points are needed, but these coincide
+      called from outer:1
+      called from design:2
+    """)
+  expect girih("design -s 1 -u bad", good, [("bad", bad)])
+    == stopped("bad:1: expected `procedure`, but found `tile`")
 }
 
 test "a picture shows the tile, the guides and the pattern, right side up" with scenarios {
-  with_tool(() => {
-    picture = run_command("tent -s 150 --svg").stdout
-    expect picture.contains(`viewBox="-41.673 -191.673 233.345 233.345"`)
-    expect picture.contains(`points="0.000 0.000 150.000 0.000 150.000 -150.000 0.000 -150.000"`)
-    expect picture.contains(`<circle cx="150.000" cy="0.000" r="150.000"/>`)
-    expect picture.contains(`<path d="M 0.000 0.000 L 75.000 -129.904"/>`)
-    expect picture.count("<path") == 4 and picture.count("<circle") == 2
-  })
+  picture = girih("design -s 150 --svg", tent).stdout
+  expect picture.contains(`viewBox="-41.673 -191.673 233.345 233.345"`)
+  expect picture.contains(`points="0.000 0.000 150.000 0.000 150.000 -150.000 0.000 -150.000"`)
+  expect picture.contains(`<circle cx="150.000" cy="0.000" r="150.000"/>`)
+  expect picture.contains(`<path d="M 0.000 0.000 L 75.000 -129.904"/>`)
+  expect picture.count("<path") == 4 and picture.count("<circle") == 2
 }
 
 test "a glazed picture fills each region, and borders the painted lines" with scenarios {
-  with_tool(() => {
-    write_file("glazed", "{tent}\nglaze white at C")
-    picture = run_command("glazed -s 150 --svg").stdout
-    expect picture.contains(
-      `<path d="M 150.000 0.000 L 150.000 -150.000 L 63.397 -150.000 Z" fill="#f4f7fa"/>`
-    )
-    expect picture.contains(
-      `<path d="M 0.000 0.000 L 150.000 0.000 L 75.000 -129.904 Z" fill="#c08a6c"/>`
-    )
-    expect picture.count(" Z\" fill=") == 3
-    expect picture.count(`<path d="M 0.000 0.000 L 75.000 -129.904"/>`) == 2
-  })
-}
-
-const halves = `
-  procedure midpoint(P, Q) {
-    left = cross(circle(P, Q), circle(Q, P), left_of(P, Q))
-    right = cross(circle(P, Q), circle(Q, P), right_of(P, Q))
-    return cross(line(P, Q), line(left, right))
-  }
-  `
-
-fn check_run(design: Str, size: Int, expected: CommandResult, options: Str = "") {
-  scenarios.run(main, autostart: false, files: [("design", design), ("halves", halves)], () => {
-    expect run_command("design --size {size} --use halves {options}") == expected
-  })
+  picture = girih("design -s 150 --svg", "{tent}\nglaze white at C").stdout
+  expect picture.contains(
+    `<path d="M 150.000 0.000 L 150.000 -150.000 L 63.397 -150.000 Z" fill="#f4f7fa"/>`
+  )
+  expect picture.contains(
+    `<path d="M 0.000 0.000 L 150.000 0.000 L 75.000 -129.904 Z" fill="#c08a6c"/>`
+  )
+  expect picture.count(" Z\" fill=") == 3
+  expect picture.count(`<path d="M 0.000 0.000 L 75.000 -129.904"/>`) == 2
 }
 
 test "glazes are totaled, and their steps follow the painting" with scenarios {
@@ -159,11 +153,7 @@ test "glazes are totaled, and their steps follow the painting" with scenarios {
     mark A, C
     mark B, D
     `
-  stdout = """
-    A square tile with sides of 100
-    Trace it on a larger sheet, with an edge at the bottom.
-    Coordinates are (right, up) from its bottom left corner.
-
+  sections = """
     Points (4)
       A (0.000, 0.000)
       B (100.000, 0.000)
@@ -189,9 +179,8 @@ test "glazes are totaled, and their steps follow the painting" with scenarios {
        8. Glaze white inside B, C, (50.000, 50.000).
        9. Glaze cobalt inside A, B, (50.000, 50.000).
       10. Glaze cobalt inside (50.000, 50.000), C, D.
-
     """
-  check_run(design, 100, CommandResult { stdout })
+  expect girih("design -s 100 -u halves", design) == sheet("square", "100", sections)
 }
 
 test "regions that get no glaze are totaled as bare" with scenarios {
@@ -207,11 +196,7 @@ test "regions that get no glaze are totaled as bare" with scenarios {
       glaze ochre at midpoint(A, B)
     }
     `
-  stdout = """
-    A hexagon tile with sides of 150
-    Trace it on a larger sheet, with an edge at the bottom.
-    Coordinates are (right, up) from its bottom left corner.
-
+  sections = """
     Points (12)
       A (0.000, 0.000)
       B (150.000, 0.000)
@@ -285,9 +270,8 @@ test "regions that get no glaze are totaled as bare" with scenarios {
       37. Glaze ochre inside F, P5, E.
       38. Glaze ochre inside C, D, P3.
       39. Glaze turquoise inside A, P1, B, P2, C, P3, D, P4, E, P5, F, P6.
-
     """
-  check_run(design, 150, CommandResult { stdout })
+  expect girih("design -s 150 -u halves", design) == sheet("hexagon", "150", sections)
 }
 
 test "a stretch with one region on both sides is in no outline" with scenarios {
@@ -304,11 +288,7 @@ test "a stretch with one region on both sides is in no outline" with scenarios {
     glaze green at B, D
     glaze white at midpoint(O, S)
     `
-  stdout = """
-    A square tile with sides of 100
-    Trace it on a larger sheet, with an edge at the bottom.
-    Coordinates are (right, up) from its bottom left corner.
-
+  sections = """
     Points (6)
       A (0.000, 0.000)
       P (25.000, 25.000)
@@ -373,9 +353,8 @@ test "a stretch with one region on both sides is in no outline" with scenarios {
       40. Paint from Q to P11.
       41. Glaze white inside P, R, S.
       42. Glaze green inside A, B, C, D; outside P, Q, R, S.
-
     """
-  check_run(design, 100, CommandResult { stdout })
+  expect girih("design -s 100 -u halves", design) == sheet("square", "100", sections)
 }
 
 test "islands may touch each other, and the outline" with scenarios {
@@ -392,11 +371,7 @@ test "islands may touch each other, and the outline" with scenarios {
     glaze cobalt at A
     glaze black elsewhere
     `
-  stdout = """
-    A square tile with sides of 8
-    Trace it on a larger sheet, with an edge at the bottom.
-    Coordinates are (right, up) from its bottom left corner.
-
+  sections = """
     Points (6)
       O (4.00000, 4.00000)
       M (4.00000, 0.00000)
@@ -464,9 +439,8 @@ test "islands may touch each other, and the outline" with scenarios {
       43. Glaze cobalt inside A, B, C, D; outside M, Q, O, P; outside O, R, S.
       44. Glaze black inside M, Q, O, P.
       45. Glaze black inside O, R, S.
-
     """
-  check_run(design, 8, CommandResult { stdout })
+  expect girih("design -s 8 -u halves", design) == sheet("square", "8", sections)
 }
 
 test "a procedure may glaze, and a point off the tile is dropped" with scenarios {
@@ -483,11 +457,7 @@ test "a procedure may glaze, and a point off the tile is dropped" with scenarios
     glaze ochre at cross(line(A, F), line(B, C))
     glaze white at E
     `
-  stdout = """
-    A hexagon tile with sides of 20
-    Trace it on a larger sheet, with an edge at the bottom.
-    Coordinates are (right, up) from its bottom left corner.
-
+  sections = """
     Points (4)
       B (20.0000, 0.0000)
       D (20.0000, 34.6410)
@@ -515,9 +485,8 @@ test "a procedure may glaze, and a point off the tile is dropped" with scenarios
        9. Paint from F to P1.
       10. Glaze white inside F, P1, D, (0.0000, 34.6410).
       11. Glaze green inside B, C, D.
-
     """
-  check_run(design, 20, CommandResult { stdout })
+  expect girih("design -s 20 -u halves", design) == sheet("hexagon", "20", sections)
 }
 
 test "a copy that lands on a painted segment stops the run" with scenarios {
@@ -529,8 +498,8 @@ test "a copy that lands on a painted segment stops the run" with scenarios {
       glaze white at midpoint(A, O)
     }
     `
-  stderr = "girih: design:5: ambiguous region: the point is on a painted segment\n"
-  check_run(design, 100, CommandResult { exit_code: 1, stderr })
+  expect girih("design -s 100 -u halves", design)
+    == stopped("design:5: ambiguous region: the point is on a painted segment")
 }
 
 test "a copy that gives a region a second glaze stops the run" with scenarios {
@@ -543,8 +512,8 @@ test "a copy that gives a region a second glaze stops the run" with scenarios {
       glaze cobalt at B
     }
     `
-  stderr = "girih: design:6: one region gets two glazes: cobalt here, and turquoise at design:4\n"
-  check_run(design, 100, CommandResult { exit_code: 1, stderr })
+  expect girih("design -s 100 -u halves", design)
+    == stopped("design:6: one region gets two glazes: cobalt here, and turquoise at design:4")
 }
 
 test "a design that uses `glaze` and `white` as names has no glazing" with scenarios {
@@ -555,11 +524,7 @@ test "a design that uses `glaze` and `white` as names has no glazing" with scena
     mark white
     mark B, glaze
     `
-  stdout = """
-    A square tile with sides of 100
-    Trace it on a larger sheet, with an edge at the bottom.
-    Coordinates are (right, up) from its bottom left corner.
-
+  sections = """
     Points (4)
       A (0.000, 0.000)
       B (100.000, 0.000)
@@ -580,43 +545,33 @@ test "a design that uses `glaze` and `white` as names has no glazing" with scena
       7. Mark glaze at the crossing of white and L1: (50.000, 50.000).
       8. Paint from A to C.
       9. Paint from B to glaze.
-
     """
-  check_run(design, 100, CommandResult { stdout })
+  expect girih("design -s 100 -u halves", design) == sheet("square", "100", sections)
 }
 
 test "--keep-compass says when the opening is the same, and changes no picture" with scenarios {
-  with_tool(() => {
-    stdout = run_command("tent -s 150").stdout.replace("B, through A.", "B, with the same opening.")
-    expect run_command("tent -s 150 --keep-compass") == CommandResult { stdout }
+  stdout = girih("design -s 150", tent).stdout.replace("B, through A.", "B, with the same opening.")
+  expect girih("design -s 150 --keep-compass", tent) == CommandResult { stdout }
 
-    write_file("basics", basics)
-    write_file("rosette", rosette12)
-    picture = run_command("rosette -s 150 -u basics --svg").stdout
-    expect run_command("rosette -s 150 -u basics --svg --keep-compass")
-      == CommandResult { stdout: picture }
-  })
+  picture = girih("design -s 150 -u basics --svg", rosette12).stdout
+  expect girih("design -s 150 -u basics --svg --keep-compass", rosette12)
+    == CommandResult { stdout: picture }
 }
 
 test "radii that are too close to tell stop only a run that has to compare them" with scenarios {
   // X is 1e-18 of a side from A, and so 4e-37 farther from D than A is.
-  design = """
+  unused = """
     tile square A, B, C, D
     X = {"midpoint(A, ".repeat(60)}B{")".repeat(60)}
     Y = cross(circle(C, D, X), line(A, C), nearest(A))
     mark D, midpoint(A, B)
     """
-  with_tool(() => {
-    write_file("basics", basics)
-    write_file("unused", design)
-    write_file("close", "{design}\nmark B, Y")
-    stderr = "girih: two positions are too close to tell whether they coincide\n"
-    expect run_command("close -s 1 -u basics --keep-compass")
-      == CommandResult { exit_code: 1, stderr }
-    for arguments in ["close", "close --keep-compass --svg", "unused --keep-compass"] {
-      expect run_command("{arguments} -s 1 -u basics").exit_code == 0
-    }
-  })
+  close = "{unused}\nmark B, Y"
+  expect girih("design -s 1 -u basics --keep-compass", close)
+    == stopped("two positions are too close to tell whether they coincide")
+  expect girih("design -s 1 -u basics", close).exit_code == 0
+  expect girih("design -s 1 -u basics --keep-compass --svg", close).exit_code == 0
+  expect girih("design -s 1 -u basics --keep-compass", unused).exit_code == 0
 }
 
 test "circles of one radius are drawn together, but only with --keep-compass" with scenarios {
@@ -629,11 +584,7 @@ test "circles of one radius are drawn together, but only with --keep-compass" wi
     T = cross(circle(B, O), line(A, B), nearest(A))
     mark S, X, Y, T
     `
-  stdout = """
-    A square tile with sides of 100
-    Trace it on a larger sheet, with an edge at the bottom.
-    Coordinates are (right, up) from its bottom left corner.
-
+  sections = """
     Points (4)
       X (70.711, 70.711)
       S (70.711, 0.000)
@@ -665,15 +616,10 @@ test "circles of one radius are drawn together, but only with --keep-compass" wi
       17. Paint from S to X.
       18. Paint from X to Y.
       19. Paint from Y to T.
-
     """
-  check_run(design, 100, CommandResult { stdout }, "--keep-compass")
+  expect girih("design -s 100 -u halves --keep-compass", design) == sheet("square", "100", sections)
 
   plain = """
-    A square tile with sides of 100
-    Trace it on a larger sheet, with an edge at the bottom.
-    Coordinates are (right, up) from its bottom left corner.
-
     Points (4)
       X (70.711, 70.711)
       S (70.711, 0.000)
@@ -705,9 +651,8 @@ test "circles of one radius are drawn together, but only with --keep-compass" wi
       17. Paint from S to X.
       18. Paint from X to Y.
       19. Paint from Y to T.
-
     """
-  check_run(design, 100, CommandResult { stdout: plain })
+  expect girih("design -s 100 -u halves", design) == sheet("square", "100", plain)
 }
 
 test "gathered circles keep their names, and numbers skip those that are taken" with scenarios {
@@ -721,11 +666,7 @@ test "gathered circles keep their names, and numbers skip those that are taken" 
     Y = cross(circle(D, A, B), line(B, D), nearest(B))
     mark X, S, Y
     `
-  stdout = """
-    A square tile with sides of 150
-    Trace it on a larger sheet, with an edge at the bottom.
-    Coordinates are (right, up) from its bottom left corner.
-
+  sections = """
     Points (3)
       S (106.066, 0.000)
       X (43.934, 43.934)
@@ -752,9 +693,8 @@ test "gathered circles keep their names, and numbers skip those that are taken" 
       14. Mark Y at the lower crossing of C3 and L2: (106.066, 43.934).
       15. Paint from X to S.
       16. Paint from S to Y.
-
     """
-  check_run(design, 150, CommandResult { stdout }, "--keep-compass")
+  expect girih("design -s 150 -u halves --keep-compass", design) == sheet("square", "150", sections)
 }
 
 test "a design is glazed in the same way when the compass is kept" with scenarios {
@@ -767,11 +707,7 @@ test "a design is glazed in the same way when the compass is kept" with scenario
     glaze turquoise at cross(line(A, D), line(B, E))
     glaze cobalt elsewhere
     `
-  stdout = """
-    A hexagon tile with sides of 20
-    Trace it on a larger sheet, with an edge at the bottom.
-    Coordinates are (right, up) from its bottom left corner.
-
+  sections = """
     Points (3)
       X (17.3205, 30.0000)
       Y (0.0000, 14.6410)
@@ -806,9 +742,8 @@ test "a design is glazed in the same way when the compass is kept" with scenario
       17. Paint from Z to X.
       18. Glaze turquoise inside Z, X, Y.
       19. Glaze cobalt inside A, B, C, D, E, (-10.0000, 17.3205); outside Z, X, Y.
-
     """
-  check_run(design, 20, CommandResult { stdout }, "--keep-compass")
+  expect girih("design -s 20 -u halves --keep-compass", design) == sheet("hexagon", "20", sections)
 }
 
 test "a circle is brought forward past a symmetry's steps" with scenarios {
@@ -820,11 +755,7 @@ test "a circle is brought forward past a symmetry's steps" with scenarios {
     }
     mark O, cross(circle(A, B), circle(B, A), nearest(D))
     `
-  stdout = """
-    A square tile with sides of 100
-    Trace it on a larger sheet, with an edge at the bottom.
-    Coordinates are (right, up) from its bottom left corner.
-
+  sections = """
     Points (10)
       A (0.000, 0.000)
       B (100.000, 0.000)
@@ -865,9 +796,8 @@ test "a circle is brought forward past a symmetry's steps" with scenarios {
       18. Paint from D to P3.
       19. Paint from A to P4.
       20. Paint from O to P5.
-
     """
-  check_run(design, 100, CommandResult { stdout }, "--keep-compass")
+  expect girih("design -s 100 -u halves --keep-compass", design) == sheet("square", "100", sections)
 }
 
 test "keeping the compass changes nothing if there are no circles" with scenarios {
@@ -876,11 +806,7 @@ test "keeping the compass changes nothing if there are no circles" with scenario
     O = cross(line(A, C), line(B, D))
     mark A, O, B
     `
-  stdout = """
-    A square tile with sides of 100
-    Trace it on a larger sheet, with an edge at the bottom.
-    Coordinates are (right, up) from its bottom left corner.
-
+  sections = """
     Points (3)
       A (0.000, 0.000)
       B (100.000, 0.000)
@@ -900,9 +826,8 @@ test "keeping the compass changes nothing if there are no circles" with scenario
       7. Mark O at the crossing of L1 and L2: (50.000, 50.000).
       8. Paint from A to O.
       9. Paint from O to B.
-
     """
-  check_run(design, 100, CommandResult { stdout }, "--keep-compass")
+  expect girih("design -s 100 -u halves --keep-compass", design) == sheet("square", "100", sections)
 }
 
 // Each point is a little less than half as far from A as the one before. The two circles' radii
@@ -926,11 +851,7 @@ fn nearly_equal_radii(count: Int) -> Text {
 
 test "radii that differ by 1e-7 of a side aren't the same" with scenarios {
   design = nearly_equal_radii(22)
-  stdout = """
-    A hexagon tile with sides of 100
-    Trace it on a larger sheet, with an edge at the bottom.
-    Coordinates are (right, up) from its bottom left corner.
-
+  sections = """
     Points (2)
       X (50.000, 86.603)
       Y (100.000, 100.000)
@@ -1042,15 +963,15 @@ test "radii that differ by 1e-7 of a side aren't the same" with scenarios {
       101. Draw line L48 through B and D.
       102. Mark Y at the upper crossing of C2 and L48: (100.000, 100.000).
       103. Paint from X to Y.
-
     """
-  check_run(design, 100, CommandResult { stdout }, "--keep-compass")
+  expect girih("design -s 100 -u halves --keep-compass", design)
+    == sheet("hexagon", "100", sections)
 }
 
 test "an ambiguous crossing stops the run when the compass is kept" with scenarios {
   design = "tile square A, B, C, D\nmark C, cross(circle(A, B), circle(B, A))\n"
-  stderr = "girih: design:2: ambiguous crossing: the curves meet twice, so choose one\n"
-  check_run(design, 100, CommandResult { exit_code: 1, stderr }, "--keep-compass")
+  expect girih("design -s 100 -u halves --keep-compass", design)
+    == stopped("design:2: ambiguous crossing: the curves meet twice, so choose one")
 }
 
 // Constructs a point by halving its distance from `toward` again and again.
@@ -1071,8 +992,8 @@ test "a circle that misses another by 1e-26 of a side doesn't touch it" with sce
     small = circle(N, midpoint(T, N))
     mark D, cross({each("big, small", "small, big")})
     """
-  stderr = "girih: design:6: missing crossing: the two curves don't meet\n"
-  check_run(design, 100, CommandResult { exit_code: 1, stderr })
+  expect girih("design -s 100 -u halves", design)
+    == stopped("design:6: missing crossing: the two curves don't meet")
 }
 
 test "a circle with a radius of 2e-17 of a side cuts a large one" with scenarios {
@@ -1082,11 +1003,7 @@ test "a circle with a radius of 2e-17 of a side cuts a large one" with scenarios
     X = cross({each("big, small", "small, big")}, nearest(D))
     mark D, T
     """
-  stdout = """
-    A square tile with sides of 100
-    Trace it on a larger sheet, with an edge at the bottom.
-    Coordinates are (right, up) from its bottom left corner.
-
+  sections = """
     Points (2)
       D (0.000, 100.000)
       T (70.711, 70.711)
@@ -1103,9 +1020,8 @@ test "a circle with a radius of 2e-17 of a side cuts a large one" with scenarios
       6. Draw line L1 through A and C.
       7. Mark T at the upper crossing of big and L1: (70.711, 70.711).
       8. Paint from D to T.
-
     """
-  check_run(design, 100, CommandResult { stdout })
+  expect girih("design -s 100 -u halves", design) == sheet("square", "100", sections)
 }
 
 // Constructs a point by doubling its distance from `away_from` again and again.
@@ -1131,12 +1047,8 @@ test "a line through two points that are 4e-26 of a side apart leads to no guess
     Q = {halved("C", "O", 84)}
     {ending}
     """
-  with_tool(() => {
-    write_file("halves", halves)
-    write_file("close", design)
-    result = run_command("close -s 100 -u halves")
-    expect result.exit_code == 1 and result.stdout.is_empty()
-  })
+  result = girih("design -s 100 -u halves", design)
+  expect result.exit_code == 1 and result.stdout.is_empty()
 }
 
 test "a tiny circle that misses a large one by its radius squared doesn't touch it" with scenarios {
@@ -1147,8 +1059,8 @@ test "a tiny circle that misses a large one by its radius squared doesn't touch 
     N = cross(line(A, X), circle(X, D), farthest(A))
     mark B, cross(circle(A, D), circle(N, X))
     """
-  stderr = "girih: design:4: two positions are too close to tell whether they coincide\n"
-  check_run(design, 100, CommandResult { exit_code: 1, stderr })
+  expect girih("design -s 100 -u halves", design)
+    == stopped("design:4: two positions are too close to tell whether they coincide")
 }
 
 test "a name with a Cyrillic Р takes the label with a Latin P" with scenarios {
@@ -1163,11 +1075,7 @@ test "a name with a Cyrillic Р takes the label with a Latin P" with scenarios {
     Р1 = midpoint(A, B)
     mark Р1, midpoint(C, D)
     `
-  stdout = """
-    A square tile with sides of 100
-    Trace it on a larger sheet, with an edge at the bottom.
-    Coordinates are (right, up) from its bottom left corner.
-
+  sections = """
     Points (2)
       Р1 (50.000, 0.000)
       P4 (50.000, 100.000)
@@ -1190,12 +1098,8 @@ test "a name with a Cyrillic Р takes the label with a Latin P" with scenarios {
       12. Draw line L3 through C and D.
       13. Mark P4 at the crossing of L3 and L1: (50.000, 100.000).
       14. Paint from Р1 to P4.
-
     """
-  with_tool(() => {
-    write_file("design", design)
-    expect run_command("design -s 100") == CommandResult { stdout }
-  })
+  expect girih("design -s 100", design) == sheet("square", "100", sections)
 }
 
 test "a name with a Cyrillic С takes the label with a Latin C, when the compass is kept too"
@@ -1206,11 +1110,7 @@ test "a name with a Cyrillic С takes the label with a Latin C, when the compass
     С3 = circle(D, A)
     mark С1, cross(circle(B, A), line(B, D), nearest(D))
     """
-  stdout = """
-    A square tile with sides of 100
-    Trace it on a larger sheet, with an edge at the bottom.
-    Coordinates are (right, up) from its bottom left corner.
-
+  sections = """
     Points (2)
       С1 (70.711, 70.711)
       P1 (29.289, 70.711)
@@ -1230,9 +1130,8 @@ test "a name with a Cyrillic С takes the label with a Latin C, when the compass
        9. Draw line L2 through B and D.
       10. Mark P1 at the upper crossing of C4 and L2: (29.289, 70.711).
       11. Paint from С1 to P1.
-
     """
-  check_run(design, 100, CommandResult { stdout }, "--keep-compass")
+  expect girih("design -s 100 -u halves --keep-compass", design) == sheet("square", "100", sections)
 }
 
 test "Uzbek names print with the apostrophes that they were typed with" with scenarios {
@@ -1243,11 +1142,7 @@ test "Uzbek names print with the apostrophes that they were typed with" with sce
     ma’no = cross(circle(A, o‘rta), yo‘l, nearest(B))
     mark o‘rta, ma’no
     """
-  stdout = """
-    A square tile with sides of 100
-    Trace it on a larger sheet, with an edge at the bottom.
-    Coordinates are (right, up) from its bottom left corner.
-
+  sections = """
     Points (2)
       o‘rta (50.000, 50.000)
       ma’no (70.711, 0.000)
@@ -1267,9 +1162,8 @@ test "Uzbek names print with the apostrophes that they were typed with" with sce
        9. Draw circle C1 around A, through o‘rta.
       10. Mark ma’no at the right crossing of C1 and yo‘l: (70.711, 0.000).
       11. Paint from o‘rta to ma’no.
-
     """
-  check_run(design, 100, CommandResult { stdout })
+  expect girih("design -s 100 -u halves", design) == sheet("square", "100", sections)
 }
 
 test "the point that follows a half turn is the one that it started from" with scenarios {
@@ -1278,11 +1172,7 @@ test "the point that follows a half turn is the one that it started from" with s
     O = midpoint(A, C)
     mark B, next_around(O, A, C)
     """
-  stdout = """
-    A square tile with sides of 100
-    Trace it on a larger sheet, with an edge at the bottom.
-    Coordinates are (right, up) from its bottom left corner.
-
+  sections = """
     Points (2)
       A (0.000, 0.000)
       B (100.000, 0.000)
@@ -1294,11 +1184,6 @@ test "the point that follows a half turn is the one that it started from" with s
       1. Mark A at the tile's bottom left corner: (0.000, 0.000).
       2. Mark B at the tile's bottom right corner: (100.000, 0.000).
       3. Paint from B to A.
-
     """
-  with_tool(() => {
-    write_file("basics", basics)
-    write_file("design", design)
-    expect run_command("design -s 100 -u basics") == CommandResult { stdout }
-  })
+  expect girih("design -s 100 -u basics", design) == sheet("square", "100", sections)
 }
