@@ -85,6 +85,11 @@ if [ -w /dev/full ]; then
   "$PROGRAM" large.girih --size 1000 > /dev/full 2> err || code=$?
   test "$code" = 3
   grep -q '^girih: the output is incomplete' err
+
+  # The library prints the help, so its loss gets the runtime's own code.
+  code=0
+  "$PROGRAM" --help > /dev/full 2> err || code=$?
+  test "$code" = 101
 fi
 
 printf 'tile square A, B, C, D\nmark A, C\nX = cross(circle(A, B), circle(B, A))\n' > bad.girih

@@ -375,3 +375,25 @@ test "a copy that gives a region a second glaze stops the run" with scenarios {
   expect girih("design -s 100", design)
     == stopped("design:6: one region gets two glazes: cobalt here, and turquoise at design:4")
 }
+
+test "a glaze in a library is refused with the calls that led to it" with scenarios {
+  design = """
+    tile square A, B, C, D
+    panel(B)
+    panel(A)
+    mark A, C
+    """
+  panels = `
+    procedure tint(P) {
+      glaze ochre at P
+    }
+    procedure panel(P) {
+      tint(P)
+    }
+    `
+  expect girih("design --size 100 --use panels", design, [("panels", panels)]) == stopped("""
+    panels:2: ambiguous region: the point is on a painted segment
+      called from panels:5
+      called from design:3
+    """)
+}

@@ -239,6 +239,32 @@ test "a circle is brought forward past a symmetry's steps" with scenarios {
   expect girih("design -s 100 --keep-compass", design) == sheet("square", "100", sections)
 }
 
+test "a circle whose own points are left out is opened between others" with scenarios {
+  design = """
+    tile square A, B, C, D
+    X = cross(circle(A, B), line(A, C), nearest(C))
+    mark D, cross(circle(B, A, X), line(B, D), nearest(D))
+    """
+  sections = """
+    Points (2)
+      D (0.000, 100.000)
+      P1 (29.289, 70.711)
+
+    Segments (1)
+      D to P1, length 41.421
+
+    Steps (7)
+      1. Mark A at the tile's bottom left corner: (0.000, 0.000).
+      2. Mark B at the tile's bottom right corner: (100.000, 0.000).
+      3. Mark D at the tile's top left corner: (0.000, 100.000).
+      4. Draw circle C1 around B, through A.
+      5. Draw line L1 through B and D.
+      6. Mark P1 at the upper crossing of C1 and L1: (29.289, 70.711).
+      7. Paint from D to P1.
+    """
+  expect girih("design --size 100 --keep-compass", design) == sheet("square", "100", sections)
+}
+
 test "keeping the compass changes nothing if there are no circles" with scenarios {
   design = `
     tile square A, B, C, D

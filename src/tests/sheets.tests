@@ -52,3 +52,50 @@ test "the point that follows a half turn is the one that it started from" with s
     """
   expect girih("design -s 100 -u basics", design) == sheet("square", "100", sections)
 }
+
+test "marks are trimmed and joined, and a small size gets more places" with scenarios {
+  design = """
+    tile square A, B, C, D
+    O = cross(line(A, C), line(B, D))
+    X = cross(circle(A, B), line(A, C), nearest(C))
+    Z = cross(circle(A, B), circle(B, A), farthest(D))
+    mark A, X
+    mark C, O        # overlaps the last one
+    mark Z, A, B     # touches the tile at A, and then runs along its edge
+    mark line(Z, O)  # is cut by two edges
+    """
+  sections = """
+    Points (5)
+      A (0.000000, 0.000000)
+      B (0.150000, 0.000000)
+      C (0.150000, 0.150000)
+      P1 (0.075000, 0.000000)
+      P2 (0.075000, 0.150000)
+
+    Segments (3)
+      A to C, length 0.212132
+      A to B, length 0.150000
+      P1 to P2, length 0.150000
+
+    Steps (18)
+       1. Mark A at the tile's bottom left corner: (0.000000, 0.000000).
+       2. Mark B at the tile's bottom right corner: (0.150000, 0.000000).
+       3. Mark C at the tile's top right corner: (0.150000, 0.150000).
+       4. Mark D at the tile's top left corner: (0.000000, 0.150000).
+       5. Draw line L1 through A and C.
+       6. Draw line L2 through B and D.
+       7. Mark O at the crossing of L1 and L2: (0.075000, 0.075000).
+       8. Draw circle C1 around A, through B.
+       9. Draw circle C2 around B, through A.
+      10. Mark Z at the lower crossing of C1 and C2: (0.075000, -0.129904).
+      11. Draw line L3 through Z and O.
+      12. Draw line L4 through A and B.
+      13. Mark P1 at the crossing of L3 and L4: (0.075000, 0.000000).
+      14. Draw line L5 through C and D.
+      15. Mark P2 at the crossing of L3 and L5: (0.075000, 0.150000).
+      16. Paint from A to C.
+      17. Paint from A to B.
+      18. Paint from P1 to P2.
+    """
+  expect girih("design --size 0.15", design) == sheet("square", "0.15", sections)
+}
