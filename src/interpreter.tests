@@ -117,6 +117,22 @@ test "a mistake in a procedure lists the calls that led to it" {
     == "f:3: two different points are needed, but these coincide\n  called from f:6\n  called from f:7"
 }
 
+test "a mistake is at the line that was being run, whatever ran before it" {
+  same = "procedure same(P) \{\nQ = P\nreturn Q }\n"
+  expect complaint(same + "mark same(A), X") == "f:5: `X` hasn't been constructed here"
+  expect complaint(same + "procedure f(P) \{ Q = P\nreturn same(P), X }\nf(A)")
+    == "f:6: `X` hasn't been constructed here\n  called from f:7"
+  expect complaint("procedure f(P, P) \{\nQ = P }\nf(A, B)")
+    == "f:2: the name `P` is already taken\n  called from f:4"
+}
+
+test "a block's line is blamed for its symmetry, and isn't listed as a caller" {
+  expect complaint("repeat 8 around A from B to C \{\nmark A, B\n}")
+    == "f:2: {BadTurn.unequal_arms.text()}"
+  expect complaint("procedure f(P) \{ mark P, X }\nreflect across line(A, C) \{\nf(A)\n}")
+    == "f:2: `X` hasn't been constructed here\n  called from f:4"
+}
+
 test "a procedure that's misused is refused" {
   expect complaint(apexes + "apexes(A)") == "f:6: `apexes` takes 2 arguments, but was given 1"
   expect complaint(apexes + "mark A, apexes(A, B)")
