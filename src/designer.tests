@@ -290,8 +290,8 @@ test "a bad crossing stops a random design at its line" (seed: u64) {
   for at in designer.rng.sample(bad_lines, 4) {
     var spoiled = copy lines
     spoiled[at] = lines[at].trim_prefix(bad)
-    expect instructions_for(spoiled.join("\n"), 1) fails Mistake { site, message, .. }
-      and site.line == at + 1
+    expect instructions_for(spoiled.join("\n"), 1) fails Mistake { trail, message }
+      and trail.site.line == at + 1
       and lines[at].ends_with(" # {message}")
   }
 }
@@ -310,8 +310,8 @@ fn check_random_glazing(seed: u64) {
   loop {
     made = check_glazed_design(lines.join("\n")) catch Mistake(mistake) {
       expect mistake.message.starts_with("ambiguous region")
-      expect lines[mistake.site.line - 1].starts_with("glaze green")
-      lines[mistake.site.line - 1] = ""
+      expect lines[mistake.trail.site.line - 1].starts_with("glaze green")
+      lines[mistake.trail.site.line - 1] = ""
       continue
     }
 

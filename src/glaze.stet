@@ -1,6 +1,7 @@
 // The workshop's glazes, and where a design asks for them.
 import ./geometry { Point }
-import ./syntax { Mistake, Site }
+import ./syntax { Mistake }
+import ./trail { Trail }
 
 // Totals and steps are listed in this order.
 pub table Glaze | color: Str {
@@ -13,8 +14,7 @@ pub table Glaze | color: Str {
 }
 
 // A point of a `glaze` statement, or a copy of one. It only picks a region, and nobody draws it.
-pub data Dab { point: Point, glaze: Glaze, site: Site, callers: List<Site> }
+// Its mistakes only show once the run is over, so it keeps the trail that led to its statement.
+pub data Dab { point: Point, glaze: Glaze, trail: Trail }
 
-pub fn Dab.mistake(self, message: Str) -> Mistake {
-  Mistake { site: @site, message, callers: @callers }
-}
+pub fn Dab.mistake(self, message: Str) -> Mistake { Mistake { trail: @trail, message } }

@@ -70,7 +70,7 @@ pub fn fields_of(regions: Regions, dabs: [Dab], elsewhere: Glaze?) -> List<Field
 }
 
 fn clash(first: Dab, second: Dab) -> Mistake {
-  earlier = "{first.glaze.name} at {first.site.text()}"
+  earlier = "{first.glaze.name} at {first.trail.site.text()}"
   second.mistake("one region gets two glazes: {second.glaze.name} here, and {earlier}")
 }
 

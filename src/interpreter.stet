@@ -15,8 +15,9 @@ import ./step { Id, Segment }
 import ./stroke { Stroke }
 import ./symmetry { BadTurn, Motif, Repeat }
 import ./syntax {
-  Around, Call, Command, Design, Expression, Mistake, Procedure, Site, Statement, TileLine,
+  Around, Call, Command, Design, Expression, Mistake, Procedure, Statement, TileLine,
 }
+import ./trail { Trail }
 import ./trim { Mark, trim }
 
 // The names that a statement can use, in the order that they were given.
@@ -36,10 +37,8 @@ type Run {
   dabs: List<Dab> = [],
   elsewhere: Glaze? = none,
   procedures: Map<Text, Frozen<Procedure>>,
-  active_calls: List<Text> = [],
-  // The line that's being run, and those that called it. A dab's mistakes only show at the end.
-  site: Site,
-  call_sites: List<Site> = [],
+  // A failure leaves this where it happened, which is how `construct` knows the line to blame.
+  trail: Trail,
 }
 
 // A mistake that doesn't know its line yet.
@@ -47,10 +46,24 @@ data Problem { message: Text }
 
 pub fn construct(design: Design) -> Construction {
   TileLine { site, tile, corners } = design.header
-  var run = Run { figure: Figure(tile), procedures: by_name(design.procedures), site }
+  var run = Run { figure: Figure(tile), procedures: by_name(design.procedures), trail: Trail(site) }
   var names: Scope = Map()
-  at_site(site, () => bind(edit names, corners, run.figure.corners))
-  run.execute_all(design.body, edit names)
+  {
+    bind(edit names, corners, run.figure.corners)
+    run.execute_all(design.body, edit names)
+  } catch failure {
+    message: Text = match failure {
+      TooDeep(_) => "this is nested too deeply"
+      Problem(problem) => problem.message
+      BadCrossing(crossing) => crossing.message
+      BadTurn(turn) => turn.text()
+      SamePoint(_) => "two different points are needed, but these coincide"
+      TooClose(too_close) => too_close.text()
+      Drifted(drifted) => drifted.text()
+    }
+
+    fail Mistake { trail: run.trail, message }
+  }
 
   trimmed = run.marks.filter_map(mark => trim(edit run.figure, mark)) catch failure {
     match failure {
@@ -77,32 +90,10 @@ pub fn Construction.fields(self, plan: Plan) -> List<Field> {
   fields_of(Regions(@figure.tile, painted), @dabs, @elsewhere)
 }
 
-// Words each failure for the designer, and says where it happened.
-fn at_site<T>(
-  site: Site,
-  work: fn() -> T fails Mistake | InCall | TooDeep | Problem | BadCrossing | BadTurn | SamePoint | TooClose | Drifted,
-) -> T {
-  work() catch failure {
-    message: Text = match failure {
-      Mistake(mistake) => fail mistake
-      InCall(call) => fail Mistake { ..call.mistake, callers: call.mistake.callers + [site] }
-      TooDeep(_) => "this is nested too deeply"
-      Problem(problem) => problem.message
-      BadCrossing(crossing) => crossing.message
-      BadTurn(turn) => turn.text()
-      SamePoint(_) => "two different points are needed, but these coincide"
-      TooClose(too_close) => too_close.text()
-      Drifted(drifted) => drifted.text()
-    }
-
-    fail Mistake { site, message }
-  }
-}
-
 fn Run.execute_all(edit self, body: [Statement], edit scope: Scope) {
   for statement in body {
-    @site = statement.site
-    at_site(statement.site, () => @execute(statement.command, edit scope))
+    @trail.move_to(statement.site)
+    @execute(statement.command, edit scope)
   }
 }
 
@@ -149,12 +140,7 @@ fn Run.mark(edit self, parts: [Expression], scope: Scope) {
 
 fn Run.glaze(edit self, glaze: Glaze, points: [Expression], scope: Scope) {
   for id in @points(points, scope) {
-    @dabs.push(Dab {
-      point: @figure.point(id),
-      glaze,
-      site: @site,
-      callers: @call_sites.reversed(),
-    })
+    @dabs.push(Dab { point: @figure.point(id), glaze, trail: @trail })
   }
 }
 
@@ -191,7 +177,9 @@ fn Run.motif(edit self, body: [Statement], edit scope: Scope) -> Motif {
   max_depth 1000
 
   (first_mark, first_dab) = (@marks.size, @dabs.size)
+  heading = @trail.site
   @execute_all(body, edit scope)
+  @trail.move_to(heading)  // A copy that can't be made is the symmetry's mistake.
   for statement in body {
     :assign(names, _) = statement.command else continue
     for name in names { _ = scope.swap_remove(name) }

@@ -99,8 +99,8 @@ fn Painter.glaze(edit self, painted: [Stroke], cells: [Cell], edit given: Map<Si
       continue
     }
 
-    expect instructions_for(@source + text, 1) fails Mistake { site, message, .. }
-      and site.line == @source.lines().size + 1
+    expect instructions_for(@source + text, 1) fails Mistake { trail, message }
+      and trail.site.line == @source.lines().size + 1
       and message.starts_with(complaint)
     return
   }

@@ -93,10 +93,7 @@ fn Parser.statements(edit self) -> List<Statement> {
   while @next_word() is not ("" | "return") {
     statement = @statement()
     if statement.command is :glaze_elsewhere(_) {
-      fail Mistake {
-        site: statement.site,
-        message: "`elsewhere` can't be in a block or a procedure",
-      }
+      fail Mistake.at(statement.site, "`elsewhere` can't be in a block or a procedure")
     }
 
     body.push(statement)
@@ -222,7 +219,7 @@ fn Parser.site(edit self) -> Site {
   Site { file: @file, line: @lines.line_at(offset) }
 }
 
-fn Parser.mistake(edit self, message: Str) -> Mistake { Mistake { site: @site(), message } }
+fn Parser.mistake(edit self, message: Str) -> Mistake { Mistake.at(@site(), message) }
 
 fn Parser.expected(edit self, wanted: Str) -> Mistake {
   word = @next_word()

@@ -2,6 +2,7 @@
 import ./glaze { Glaze }
 import ./symmetry { Count }
 import ./tile { Tile }
+import ./trail { Trail }
 
 pub data Site { file: Text, line: Int }
 
@@ -37,14 +38,14 @@ pub data Return { site: Site, results: List<Expression> }
 pub data Design { header: TileLine, procedures: List<Procedure>, body: List<Statement> }
 
 // Something that the designer has to mend.
-pub data Mistake { site: Site, message: Text, callers: List<Site> = [] }
+pub data Mistake { trail: Trail, message: Text }
 
 pub fn Site.text(self) -> Text { "{@file}:{@line}" }
 
-pub fn Mistake.text(self) -> Text {
-  calls = @callers.map(caller => "\n  called from {caller.text()}").join("")
-  "{@site.text()}: {@message}{calls}"
-}
+// Makes a mistake that's found before anything is run, and so has no callers.
+pub fn Mistake.at(site: Site, message: Str) -> Mistake { Mistake { trail: Trail(site), message } }
+
+pub fn Mistake.text(self) -> Text { "{@trail.site.text()}: {@message}{@trail.callers_text()}" }
 
 pub fn Expression.brief(self) -> Text {
   match self {
