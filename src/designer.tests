@@ -8,7 +8,8 @@ import ./scale { Side }
 import ./sketch { Unclear, Wish, are_apart, judge }
 import ./syntax { Mistake }
 import ./workshop {
-  check_design, check_glazed_design, check_kept_design, instructions_for, kept_instructions_for,
+  check_design, check_glazed_design, check_kept_design, huge_side, instructions_for,
+  kept_instructions_for,
 }
 
 // An expression, and what the model makes of it.
@@ -316,7 +317,7 @@ fn check_random_glazing(seed: u64) {
     }
 
     expect not made.instructions.contains("bare")
-    expect without_glazing(made.instructions) == instructions_for(source, 1_000_000_000_000)
+    expect without_glazing(made.instructions) == instructions_for(source, huge_side)
     return
   }
 }

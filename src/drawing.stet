@@ -1,9 +1,8 @@
 // Draws a plan as an SVG picture: the pattern on a blue or glazed tile, over faint guide lines.
 import markup
-import ./figure { Figure }
 import ./geometry { Curve, Point }
 import ./glazing { Field }
-import ./plan { Plan }
+import ./layout { Layout }
 import ./real { Real }
 import ./scale { Side, length_text }
 
@@ -11,7 +10,8 @@ const clay = "#c08a6c"
 
 type Canvas { side: Side, middle: Point, reach: Real }
 
-pub fn svg(figure: Figure, plan: Plan, fields: [Field], side: Side) -> Text {
+pub fn svg(layout: Layout, side: Side) -> Text {
+  Layout { figure, plan, fields, .. } = layout
   corners = figure.tile.corners().map(corner => corner.point)
   middle = corners[0].plus(corners[corners.size / 2]).times(Real.ratio(1, 2))
   canvas = Canvas { side, middle, reach: middle.distance_to(corners[0]).times(Real.ratio(11, 10)) }

@@ -1,4 +1,5 @@
 import ./interpreter { construct }
+import ./layout { Layout }
 import ./parser { parse_design }
 
 // Its regions are the bottom, left, right and top quarters. W is in the bottom one, X is in the top
@@ -12,8 +13,7 @@ const quartered = `
 
 fn outcome(source: Str) -> Text {
   {
-    made = construct(parse_design("f", source))
-    made.fields(made.plan())
+    Layout(construct(parse_design("f", source))).fields
       .map(field => field.glaze.map(glaze => glaze.name) else "bare")
       .join(" ")
   } catch Mistake(mistake) {

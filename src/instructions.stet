@@ -5,6 +5,7 @@ import ./geometry { Point }
 import ./glaze { Glaze }
 import ./glazing { Field, totals }
 import ./interpreter { Scope }
+import ./layout { Layout }
 import ./outline { Outline }
 import ./plan { Plan }
 import ./scale { Side, area_text, length_text, point_text }
@@ -13,7 +14,8 @@ import ./prune
 
 type Sheet { figure: read Figure, labels: Map<Id, Text>, side: Side }
 
-pub fn write(figure: Figure, plan: Plan, fields: [Field], names: Scope, side: Side) -> Text {
+pub fn write(layout: Layout, side: Side) -> Text {
+  Layout { figure, names, plan, fields } = layout
   sheet = Sheet { figure, labels: labels_for(figure, plan, names), side }
   heading = """
     A {figure.tile.name} tile with sides of {side.text().without_trailing_zeros()}

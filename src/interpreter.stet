@@ -4,28 +4,23 @@ part expressions, procedures
 import ./choice { BadCrossing, Choice }
 import ./figure { Figure, SamePoint }
 import ./glaze { Dab, Glaze }
-import ./glazing { Field, fields_of }
-import ./merge { with_first_ends }
-import ./overlap
-import ./plan { Plan }
 import ./real { TooClose }
-import ./regions { Regions }
 import ./replica { Drifted }
 import ./step { Id, Segment }
-import ./stroke { Stroke }
 import ./symmetry { BadTurn, Motif, Repeat }
 import ./syntax {
   Around, Call, Command, Design, Expression, Mistake, Procedure, Statement, TileLine,
 }
 import ./trail { Trail }
-import ./trim { Mark, trim }
+import ./trim { Mark }
 
 // The names that a statement can use, in the order that they were given.
 pub type Scope = Map<Text, Id>
 
+// What a design drew, marked and glazed. Nothing has been trimmed or left out yet.
 pub data Construction {
   figure: Figure,
-  trimmed: List<Segment>,
+  marks: List<Mark>,
   names: Scope,
   dabs: List<Dab>,
   elsewhere: Glaze?,
@@ -65,29 +60,13 @@ pub fn construct(design: Design) -> Construction {
     fail Mistake { trail: run.trail, message }
   }
 
-  trimmed = run.marks.filter_map(mark => trim(edit run.figure, mark)) catch failure {
-    match failure {
-      TooClose(too_close) => fail too_close
-      Drifted(drifted) => fail drifted
-      SamePoint(_) | BadCrossing(_) =>
-        panic("a mark has a length, and crosses the edge that cuts it")
-    }
+  Construction {
+    figure: run.figure,
+    marks: run.marks,
+    names,
+    dabs: run.dabs,
+    elsewhere: run.elsewhere,
   }
-
-  Construction { figure: run.figure, trimmed, names, dabs: run.dabs, elsewhere: run.elsewhere }
-}
-
-pub fn Construction.plan(self) -> Plan {
-  // Joining keeps just one of the ends at a point, and would choose it by its rounding error.
-  segments = with_first_ends(@trimmed, @figure.atlas.originals)
-  Plan(@figure, overlap.joined(@figure, segments))
-}
-
-// Lists every region with its glaze, or none at all if the design ran no `glaze` statement.
-pub fn Construction.fields(self, plan: Plan) -> List<Field> {
-  if @dabs.is_empty() and @elsewhere is none { return [] }
-  painted = plan.segments.map(ends => Stroke(@figure.point(ends.from), @figure.point(ends.to)))
-  fields_of(Regions(@figure.tile, painted), @dabs, @elsewhere)
 }
 
 fn Run.execute_all(edit self, body: [Statement], edit scope: Scope) {

@@ -1,13 +1,14 @@
 import ./geometry { Point }
 import ./parser { parse_design }
 import ./real { Real }
+import ./trim { trim_all }
 
 fn on_square(body: Str) -> Construction {
   construct(parse_design("f", "tile square A, B, C, D\n{body}"))
 }
 
 fn complaint(body: Str) -> Text? {
-  _ = on_square(body) catch Mistake(mistake) { return mistake.text() }
+  _ = painted(body) catch Mistake(mistake) { return mistake.text() }
   none
 }
 
@@ -16,7 +17,9 @@ fn percent(point: Point) -> Text {
 }
 
 fn painted(body: Str) -> List<Text> {
-  Construction { figure, trimmed, .. } = on_square(body)
+  made = on_square(body)
+  var figure = take made.figure
+  trimmed = trim_all(edit figure, made.marks)
   trimmed.map(
     segment => "{percent(figure.point(segment.from))} {percent(figure.point(segment.to))}"
   )

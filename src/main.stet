@@ -3,6 +3,7 @@ import io
 import ./drawing
 import ./instructions
 import ./interpreter
+import ./layout { Layout }
 import ./parser
 import ./real { TooClose }
 import ./replica { Drifted }
@@ -33,15 +34,10 @@ fn read_design(options: Options) -> Design {
 }
 
 fn run(options: Options) -> Text {
-  construction = interpreter.construct(read_design(options))
-  plan = construction.plan()
-  fields = construction.fields(plan)
-  if options.svg {
-    return drawing.svg(construction.figure, plan, fields, options.size)
-  }
-
-  ordered = if options.keep_compass { plan.keeping_compass(construction.figure) } else { plan }
-  instructions.write(construction.figure, ordered, fields, construction.names, options.size)
+  var layout = Layout(interpreter.construct(read_design(options)))
+  if options.svg { return drawing.svg(layout, options.size) }
+  if options.keep_compass { layout.keep_compass() }
+  instructions.write(layout, options.size)
 }
 
 fn stop(exit_code: u8, message: Str) -> u8 {

@@ -6,7 +6,7 @@ import ./glazier { is_on, without_glazing }
 import ./mosaic { Cell, cells_of }
 import ./pattern { check_painted, painted_by, reflected, repeated }
 import ./syntax { Mistake }
-import ./workshop { check_glazed_design, check_kept_glazing, instructions_for }
+import ./workshop { check_glazed_design, check_kept_glazing, huge_side, instructions_for }
 
 // The grid has eight cells each way. On a hexagon it's slanted, and two of its corners are off the
 // tile. Its columns run from b to t, and its rows from l to r.
@@ -114,7 +114,7 @@ test "each spot gets the model's glaze, once" (seed: u64, is_square: Bool) {
   source = "{if is_square { square } else { hexagon }}\n{grid}\n"
   var painter = Painter { rng: random.new(seed), is_square, source }
   for _ in 0..painter.rng.below(9) { painter.mark() }
-  unglazed = instructions_for(painter.source, 1_000_000_000_000)
+  unglazed = instructions_for(painter.source, huge_side)
 
   corners = outline(if is_square { 4 } else { 6 })
   painted = painted_by(painter.marked, corners)

@@ -77,7 +77,7 @@ pub fn Plan.keeping_compass(self, figure: Figure) -> Plan {
   }
 
   steps = compass_steps(@steps, @segments, openings_of(@radii(figure)))
-  Plan { steps, segments: @segments, keeps_compass: true }
+  Plan { steps, segments: copy @segments, keeps_compass: true }
 }
 
 // The step is one of `plain`. Or it draws one of their circles around the same center, and opens

@@ -1,7 +1,9 @@
 // Cuts what the designer marked down to the part that's on the tile.
-import ./figure { Figure }
+import ./choice { BadCrossing }
+import ./figure { Figure, SamePoint }
 import ./geometry { Line }
-import ./real { Real }
+import ./real { Real, TooClose }
+import ./replica { Drifted }
 import ./step { Id, Segment }
 
 pub type Mark = segment(Segment) | line(Id)
@@ -10,9 +12,20 @@ pub type Mark = segment(Segment) | line(Id)
 data Stop { along: Real, cause: Cause }
 type Cause = own_end(Id) | edge(Segment)
 
+pub fn trim_all(edit figure: Figure, marks: [Mark]) -> List<Segment> {
+  marks.filter_map(mark => trim(edit figure, mark)) catch failure {
+    match failure {
+      TooClose(too_close) => fail too_close
+      Drifted(drifted) => fail drifted
+      SamePoint(_) | BadCrossing(_) =>
+        panic("a mark has a length, and crosses the edge that cuts it")
+    }
+  }
+}
+
 // Returns none if the mark misses the tile, or touches it at just one point. Where an edge cuts the
 // mark, this constructs the crossing, so that the apprentice has a point to paint to.
-pub fn trim(edit figure: Figure, mark: Mark) -> Segment? {
+fn trim(edit figure: Figure, mark: Mark) -> Segment? {
   (start, end) = try stops(figure, mark)
   from = construct_stop(edit figure, mark, start)
   to = construct_stop(edit figure, mark, end)

@@ -4,31 +4,34 @@ import ./drawing
 import ./foreman { check_kept_compass }
 import ./glazier { Coat, follow_glazing, without_glazing }
 import ./instructions
-import ./interpreter { Construction }
+import ./interpreter
+import ./layout { Layout }
 import ./parser { parse_design, parse_library }
 import ./scale { Side }
 import ./viewer { check_glazed_picture, check_picture }
 
 const basics: Str = embed "../examples/basics.girih"
 
-fn construct(source: Str) -> Construction {
+// On a tile this large, coordinates are printed finely enough for the glazier to follow.
+pub const huge_side: Side = 1_000_000_000_000
+
+fn layout_of(source: Str) -> Layout {
   var design = parse_design("design", source)
   design.procedures.append(parse_library("basics", basics))
-  interpreter.construct(design)
+  Layout(interpreter.construct(design))
 }
 
 pub fn instructions_for(source: Str, side: Side) -> Text {
-  made = construct(source)
-  plan = made.plan()
-  instructions.write(made.figure, plan, made.fields(plan), made.names, side)
+  instructions.write(layout_of(source), side)
 }
 
 pub fn kept_instructions_for(source: Str, side: Side) -> Text {
-  made = construct(source)
-  plan = made.plan()
-  kept = plan.keeping_compass(made.figure)
-  instructions.write(made.figure, kept, made.fields(plan), made.names, side)
+  var layout = layout_of(source)
+  layout.keep_compass()
+  instructions.write(layout, side)
 }
+
+fn side_length(side: Side) -> F64 { F64(side.units) / 1e6 }
 
 fn steps_without_coordinates(text: Str) -> List<Str> {
   (_, some(steps)) = text.cut_text("\nSteps") else panic("there are no steps")
@@ -38,14 +41,12 @@ fn steps_without_coordinates(text: Str) -> List<Str> {
 // The instructions can be followed, have the steps that they'd have for a side of 1, and give what
 // the picture shows. Returns the apprentice's work.
 pub fn check_design(source: Str, side: Side) -> Paper {
-  made = construct(source)
-  plan = made.plan()
-  fields = made.fields(plan)
-  text = instructions.write(made.figure, plan, fields, made.names, side)
+  layout = layout_of(source)
+  text = instructions.write(layout, side)
   expect steps_without_coordinates(text) == steps_without_coordinates(instructions_for(source, 1))
 
-  paper = follow(text, F64(side.units) / 1e6)
-  check_picture(drawing.svg(made.figure, plan, fields, side), paper)
+  paper = follow(text, side_length(side))
+  check_picture(drawing.svg(layout, side), paper)
   paper
 }
 
@@ -56,7 +57,7 @@ pub fn check_kept_design(source: Str, side: Side) -> Paper {
   expect steps_without_coordinates(text)
     == steps_without_coordinates(kept_instructions_for(source, 1))
 
-  paper = follow(text, F64(side.units) / 1e6)
+  paper = follow(text, side_length(side))
   check_kept_compass(paper, follow(instructions_for(source, 1), 1))
   paper
 }
@@ -65,20 +66,18 @@ pub data Glazed { instructions: Text, paper: Paper, coats: List<Coat> }
 
 // The instructions can be followed to the end, and give what the picture shows.
 pub fn check_glazed_design(source: Str) -> Glazed {
-  made = construct(source)
-  plan = made.plan()
-  fields = made.fields(plan)
-  text = instructions.write(made.figure, plan, fields, made.names, 1_000_000_000_000)
-  paper = follow(without_glazing(text), 1e12)
+  layout = layout_of(source)
+  text = instructions.write(layout, huge_side)
+  paper = follow(without_glazing(text), side_length(huge_side))
   coats = follow_glazing(text, paper)
-  check_glazed_picture(drawing.svg(made.figure, plan, fields, 1_000_000_000_000), paper, coats)
+  check_glazed_picture(drawing.svg(layout, huge_side), paper, coats)
   Glazed { instructions: text, paper, coats }
 }
 
 // With --keep-compass, a painter glazes the same regions in the same order.
 pub fn check_kept_glazing(source: Str, plain: Glazed) {
-  text = kept_instructions_for(source, 1_000_000_000_000)
-  paper = follow(without_glazing(text), 1e12)
+  text = kept_instructions_for(source, huge_side)
+  paper = follow(without_glazing(text), side_length(huge_side))
   check_kept_compass(paper, plain.paper)
 
   coats = follow_glazing(text, paper)
