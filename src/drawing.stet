@@ -7,57 +7,84 @@ import ./real { Real }
 import ./scale { Side, length_text }
 
 const clay = "#c08a6c"
+const pale = "#fdf6e3"
+const dark = "#2b1a10"
 
 type Canvas { side: Side, middle: Point, reach: Real }
 
 pub fn svg(layout: Layout, side: Side) -> Text {
-  Layout { figure, plan, fields, .. } = layout
+  Layout { figure, plan, .. } = layout
   corners = figure.tile.corners().map(corner => corner.point)
-  middle = corners[0].plus(corners[corners.size / 2]).times(Real.ratio(1, 2))
-  canvas = Canvas { side, middle, reach: middle.distance_to(corners[0]).times(Real.ratio(11, 10)) }
-
-  outline = corners.map(corner => canvas.position(corner)).join(" ")
-  guides = plan.steps.filter_map(step => {
+  canvas = Canvas(corners, side)
+  tile = canvas.tile(corners)
+  guides = canvas.guides(plan.steps.filter_map(step => {
     if figure.shape(step.makes) is :curve(curve) { some(canvas.guide(curve)) } else { none }
-  })
+  }))
 
   pattern = plan.segments.map(
     segment => canvas.stroke(figure.point(segment.from), figure.point(segment.to))
   )
 
-  // The pattern's pale lines would be lost on white, so a glazed tile gives them a dark border.
-  var fills: Html = "", borders: Html = ""
-  if not fields.is_empty() {
-    fills = """
-      <g fill-rule="evenodd">
-      {fields.map(field => canvas.fill(field))}</g>
-
-      """
-    borders = """
-      <g fill="none" stroke="#2b1a10" stroke-width="{canvas.pen_width(18)}" stroke-linecap="round">
-      {pattern}</g>
-
-      """
+  // The layers go from the bottom up. The pattern's pale lines would be lost on white, so a glazed
+  // tile gives them a dark border.
+  layers: List<Html> = match layout.fields {
+    none => [tile, guides, canvas.lines(pattern, pale, 16)]
+    some(fields) => [
+      tile,
+      canvas.fills(fields),
+      guides,
+      canvas.lines(pattern, dark, 18),
+      canvas.lines(pattern, pale, 9),
+    ]
   }
 
-  line_width = canvas.pen_width(if fields.is_empty() { 16 } else { 9 })
   picture: Html = """
     <svg xmlns="http://www.w3.org/2000/svg" viewBox="{canvas.view_box()}">
-    <polygon points="{outline}" fill="#12408c"/>
-    {fills}<g fill="none" stroke="#3b93b8" opacity="0.4" stroke-width="{canvas.pen_width(2)}">
-    {guides}</g>
-    {borders}<g fill="none" stroke="#fdf6e3" stroke-width="{line_width}" stroke-linecap="round">
-    {pattern}</g>
-    </svg>
+    {layers}</svg>
 
     """
   picture.text()
+}
+
+// Leaves a margin around the tile that has these corners.
+fn Canvas.new(corners: [Point], side: Side) -> Canvas {
+  middle = corners[0].plus(corners[corners.size / 2]).times(Real.ratio(1, 2))
+  Canvas { side, middle, reach: middle.distance_to(corners[0]).times(Real.ratio(11, 10)) }
 }
 
 fn Canvas.view_box(self) -> Text {
   top_left = @middle.plus(Point(-1, 1).times(@reach))
   width = @length(@reach.plus(@reach))
   "{@position(top_left)} {width} {width}"
+}
+
+fn Canvas.tile(self, corners: [Point]) -> Html {
+  outline = corners.map(corner => @position(corner)).join(" ")
+  "<polygon points=\"{outline}\" fill=\"#12408c\"/>\n"
+}
+
+fn Canvas.fills(self, fields: [Field]) -> Html {
+  """
+    <g fill-rule="evenodd">
+    {fields.map(field => @fill(field))}</g>
+
+    """
+}
+
+fn Canvas.guides(self, curves: [Html]) -> Html {
+  """
+    <g fill="none" stroke="#3b93b8" opacity="0.4" stroke-width="{@pen_width(2)}">
+    {curves}</g>
+
+    """
+}
+
+fn Canvas.lines(self, strokes: [Html], color: Str, thousandths: Int) -> Html {
+  """
+    <g fill="none" stroke="{color}" stroke-width="{@pen_width(thousandths)}" stroke-linecap="round">
+    {strokes}</g>
+
+    """
 }
 
 fn Canvas.fill(self, field: Field) -> Html {

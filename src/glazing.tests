@@ -11,17 +11,16 @@ const quartered = `
 
   `
 
-fn outcome(source: Str) -> Text {
-  {
-    Layout(construct(parse_design("f", source))).fields
-      .map(field => field.glaze.map(glaze => glaze.name) else "bare")
-      .join(" ")
-  } catch Mistake(mistake) {
-    mistake.text()
+// Returns each region's glaze, or else the mistake.
+fn outcome(source: Str) -> Text? {
+  layout = Layout(construct(parse_design("f", source))) catch Mistake(mistake) {
+    return mistake.text()
   }
+
+  (try layout.fields).map(field => field.glaze.map(glaze => glaze.name) else "bare").join(" ")
 }
 
-fn glazed(body: Str) -> Text { outcome(quartered + body) }
+fn glazed(body: Str) -> Text? { outcome(quartered + body) }
 
 test "a region gets its own glaze, or else the one for elsewhere" {
   expect glazed("glaze green at X, W") == "green bare bare green"
@@ -37,7 +36,7 @@ test "a point off the tile is dropped, but its copies needn't be" {
 }
 
 test "a design that runs no glaze statement has no fields" {
-  expect glazed(`procedure f(P) { glaze green at P }`) == ""
+  expect glazed(`procedure f(P) { glaze green at P }`) is none
 }
 
 const ambiguous = "ambiguous region: the point is on a painted segment"

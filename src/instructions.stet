@@ -15,7 +15,7 @@ import ./prune
 type Sheet { figure: read Figure, labels: Map<Id, Text>, side: Side }
 
 pub fn write(layout: Layout, side: Side) -> Text {
-  Layout { figure, names, plan, fields } = layout
+  Layout { figure, names, plan, .. } = layout
   sheet = Sheet { figure, labels: labels_for(figure, plan, names), side }
   heading = """
     A {figure.tile.name} tile with sides of {side.text().without_trailing_zeros()}
@@ -23,12 +23,16 @@ pub fn write(layout: Layout, side: Side) -> Text {
     Coordinates are (right, up) from its bottom left corner.
 
     """
-  glazes = if fields.is_empty() { "" } else { section("Glazes", sheet.total_lines(fields)) }
-  heading
-    + section("Points", sheet.point_lines(plan))
-    + section("Segments", sheet.segment_lines(plan))
-    + glazes
-    + section("Steps", numbered(sheet.step_lines(plan) + sheet.glaze_lines(plan, fields)))
+  pattern =
+    section("Points", sheet.point_lines(plan)) + section("Segments", sheet.segment_lines(plan))
+  steps = sheet.step_lines(plan)
+  work = match layout.fields {
+    none => section("Steps", numbered(steps))
+    some(fields) => section("Glazes", sheet.total_lines(fields))
+      + section("Steps", numbered(steps + sheet.glaze_lines(plan, fields)))
+  }
+
+  heading + pattern + work
 }
 
 fn section(title: Str, lines: [Text]) -> Text {
@@ -95,7 +99,6 @@ fn Sheet.step_lines(self, plan: Plan) -> List<Text> {
 }
 
 fn Sheet.glaze_lines(self, plan: Plan, fields: [Field]) -> List<Text> {
-  if fields.is_empty() { return [] }
   marked = Set.of(plan.steps.map(step => step.makes))
   var lines = List<Text>()
   for glaze in Glaze.all {

@@ -16,7 +16,8 @@ pub type Layout {
   pub readonly figure: Figure,
   pub readonly names: Scope,
   pub readonly plan: Plan,
-  pub readonly fields: List<Field>,
+  // Every region with its glaze. This is none if the design ran no `glaze` statement.
+  pub readonly fields: List<Field>?,
 }
 
 pub fn Layout.new(take construction: Construction) -> Layout {
@@ -30,9 +31,8 @@ pub fn Layout.new(take construction: Construction) -> Layout {
   Layout { figure, names: take construction.names, plan, fields }
 }
 
-// Lists every region with its glaze, or none at all if the design ran no `glaze` statement.
-fn glazed_fields(figure: Figure, plan: Plan, dabs: [Dab], elsewhere: Glaze?) -> List<Field> {
-  if dabs.is_empty() and elsewhere is none { return [] }
+fn glazed_fields(figure: Figure, plan: Plan, dabs: [Dab], elsewhere: Glaze?) -> List<Field>? {
+  if dabs.is_empty() and elsewhere is none { return none }
   painted = plan.segments.map(ends => Stroke(figure.point(ends.from), figure.point(ends.to)))
   fields_of(Regions(figure.tile, painted), dabs, elsewhere)
 }
