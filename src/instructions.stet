@@ -1,10 +1,9 @@
 // Writes a plan out for the apprentice.
-import ./atlas { Shape }
+import ./bearing { bearing_of }
 import ./figure { Figure }
-import ./geometry { Point }
 import ./glaze { Glaze }
 import ./glazing { Field, totals }
-import ./interpreter { Scope }
+import ./labels { labels_for }
 import ./layout { Layout }
 import ./outline { Outline }
 import ./plan { Plan }
@@ -16,7 +15,7 @@ type Sheet { figure: read Figure, labels: Map<Id, Text>, side: Side }
 
 pub fn write(layout: Layout, side: Side) -> Text {
   Layout { figure, names, plan, .. } = layout
-  sheet = Sheet { figure, labels: labels_for(figure, plan, names), side }
+  sheet = Sheet { figure, labels: labels_for(figure, plan.steps, names), side }
   heading = """
     A {figure.tile.name} tile with sides of {side.text().without_trailing_zeros()}
     Trace it on a larger sheet, with an edge at the bottom.
@@ -29,7 +28,7 @@ pub fn write(layout: Layout, side: Side) -> Text {
   work = match layout.fields {
     none => section("Steps", numbered(steps))
     some(fields) => section("Glazes", sheet.total_lines(fields))
-      + section("Steps", numbered(steps + sheet.glaze_lines(plan, fields)))
+      + section("Steps", numbered(steps + sheet.glaze_lines(fields)))
   }
 
   heading + pattern + work
@@ -42,35 +41,6 @@ fn section(title: Str, lines: [Text]) -> Text {
 fn numbered(lines: [Text]) -> List<Text> {
   width = "{lines.size}".size
   List.filled_by(lines.size, at => "{at + 1}".pad_start(width) + ". {lines[at]}")
-}
-
-// A shape keeps the first name that the designer gave it. The rest are numbered as they're drawn.
-fn labels_for(figure: Figure, plan: Plan, names: Scope) -> Map<Id, Text> {
-  var labels = Map<Id, Text>(), last_numbers = Map<Text, Int>()
-  for name, id in names { _ = labels.get_or_insert(figure.atlas.originals[id], name) }
-
-  taken = Set.of(names.map((name, _) => in_latin_letters(name)))
-  for step in plan.steps {
-    if labels.has(step.makes) { continue }
-    letter = label_letter(figure.shape(step.makes))
-    edit number = last_numbers.get_or_insert(letter, 0)
-    number += 1
-    while taken.has("{letter}{number}") { number += 1 }
-    labels[step.makes] = "{letter}{number}"
-  }
-
-  labels
-}
-
-// On paper, the Cyrillic letters Er and Es can't be told from a label's P and C.
-fn in_latin_letters(name: Str) -> Text { name.replace("\u{420}", "P").replace("\u{421}", "C") }
-
-fn label_letter(shape: Shape) -> Text {
-  match shape {
-    :point(_) => "P"
-    :curve(:line(_)) => "L"
-    :curve(:circle(_)) => "C"
-  }
 }
 
 fn Sheet.point_lines(self, plan: Plan) -> List<Text> {
@@ -98,25 +68,24 @@ fn Sheet.step_lines(self, plan: Plan) -> List<Text> {
     + plan.segments.map(segment => "Paint from {@labels[segment.from]} to {@labels[segment.to]}.")
 }
 
-fn Sheet.glaze_lines(self, plan: Plan, fields: [Field]) -> List<Text> {
-  marked = Set.of(plan.steps.map(step => step.makes))
+fn Sheet.glaze_lines(self, fields: [Field]) -> List<Text> {
   var lines = List<Text>()
   for glaze in Glaze.all {
     for field in fields {
       if field.glaze != glaze { continue }
-      islands = field.region.islands.map(island => "; outside {@corners(island, marked)}").join("")
-      lines.push("Glaze {glaze.name} inside {@corners(field.region.outline, marked)}{islands}.")
+      islands = field.region.islands.map(island => "; outside {@corners(island)}").join("")
+      lines.push("Glaze {glaze.name} inside {@corners(field.region.outline)}{islands}.")
     }
   }
 
   lines
 }
 
-// A name is no use to the apprentice unless a step marks its point.
-fn Sheet.corners(self, outline: Outline, marked: Set<Id>) -> Text {
+// A corner that no step marks is given by its coordinates.
+fn Sheet.corners(self, outline: Outline) -> Text {
   outline.corners
     .map(corner => match @figure.atlas.find(:point(corner)) {
-      some(id) if marked.has(id) => @labels[id]
+      some(id) if @labels.has(id) => @labels[id]
       else => point_text(corner, @side)
     })
     .join(", ")
@@ -135,7 +104,7 @@ fn Sheet.sentence(self, step: Step, has_same_opening: Bool) -> Text {
     :circle(center, from, to) =>
       "Draw circle {label} around {@labels[center]}, {@radius(center, from, to)}."
     :crossing(first, second) => {
-      which = @which_crossing(step.makes, first, second)
+      which = @crossing_words(step.makes, first, second)
       "Mark {label} at the {which} of {@labels[first]} and {@labels[second]}: {@position(step.makes)}."
     }
   }
@@ -147,25 +116,11 @@ fn Sheet.radius(self, center: Id, from: Id, to: Id) -> Text {
   "with the compass opened from {@labels[from]} to {@labels[to]}"
 }
 
-// The designer's choice may name a point that the plan leaves out, so this goes by direction.
-fn Sheet.which_crossing(self, id: Id, first: Id, second: Id) -> Text {
-  if @figure.curve(first) is :line(_) and @figure.curve(second) is :line(_) { return "crossing" }
-
-  [a, b] =
-    geometry.crossings(@figure.curve(first), @figure.curve(second)) else return "touching point"
-
-  // The point may have been found from curves that were merged into these, and so had other
-  // rounding errors. It needn't coincide with either crossing.
-  point = @figure.point(id)
-  is_at_a = point.distance_to(a).sorts_before(point.distance_to(b))
-  "{main_direction(if is_at_a { a.minus(b) } else { b.minus(a) })} crossing"
-}
-
-fn main_direction(offset: Point) -> Text {
-  if offset.x.abs().exceeds(offset.y.abs()) {
-    if offset.x.sign() is :positive { "right" } else { "left" }
-  } else {
-    if offset.y.sign() is :positive { "upper" } else { "lower" }
+fn Sheet.crossing_words(self, id: Id, first: Id, second: Id) -> Text {
+  match bearing_of(@figure.point(id), @figure.curve(first), @figure.curve(second)) {
+    :of_two_lines => "crossing"
+    :touching => "touching point"
+    :toward(direction) => "{direction.name} crossing"
   }
 }
 
