@@ -7,6 +7,10 @@ import ./step { Id, Segment, Step, all_needed, can_be_followed, each_made_once, 
 
 // Draws circles of one radius together, and leaves out the steps that only served to set the
 // compass again. Those may include circles, so what's left has to be gathered afresh.
+//
+// A circle's own points are the two that it's opened between in `steps`. When it's gathered behind
+// another circle, it takes over the two that set the compass, which are its lent points. Each round
+// goes back to the old order, where a circle has to be given its lent points before its own can go.
 pub fn compass_steps(steps: [Step], segments: [Segment], openings: Openings) -> List<Step> {
   proved require can_be_followed(steps, segments) and each_made_once(steps)
   claim can_be_followed(result, segments)
@@ -23,10 +27,15 @@ pub fn compass_steps(steps: [Step], segments: [Segment], openings: Openings) -> 
     needed = needed_steps(gathered(remaining, openings), segments)
     if needed.size == remaining.size { return needed }
 
-    // A circle that has to set the compass keeps its own points, unless then nothing can go.
-    var fewer = needed_steps(with_lent_points(remaining, needed, to_all: false), segments)
+    // The first try lends points only to the circles that find the compass already set. A circle
+    // whose lender wasn't needed has to set the compass itself, and so keeps its own points.
+    var fewer = needed_steps(with_lent_points(remaining, needed, :same_opening), segments)
+
+    // The second try is for when those points need all that could have gone, as when they were
+    // measured from the lender. Now every circle borrows, which leaves only steps that `needed`
+    // has. That's fewer than `remaining`, so each round drops at least one step, and the loop ends.
     if fewer.size == remaining.size {
-      fewer = needed_steps(with_lent_points(remaining, needed, to_all: true), segments)
+      fewer = needed_steps(with_lent_points(remaining, needed, :any_circle), segments)
     }
 
     remaining = fewer
@@ -51,9 +60,12 @@ pub fn keeps_opening(steps: [Step], at: Size) -> Bool {
   false
 }
 
-// Where a circle's own two points aren't needed, gives it those that it has in `needed`. That's
-// done just for the circles that keep the opening there, unless `to_all`.
-fn with_lent_points(steps: [Step], needed: [Step], to_all: Bool) -> List<Step> {
+// The circles that may take their lent points: those that find the compass already set, or all.
+type Borrowers = same_opening | any_circle
+
+// Keeps the order of `steps`. Each borrower whose own points aren't both in `needed` gets the two
+// that it has there.
+fn with_lent_points(steps: [Step], needed: [Step], borrowers: Borrowers) -> List<Step> {
   proved require can_be_followed(steps, []) and each_made_once(steps)
   proved require every step in needed { fits_old_place(step, steps) }
   claim can_be_followed(result, [])
@@ -66,8 +78,8 @@ fn with_lent_points(steps: [Step], needed: [Step], to_all: Bool) -> List<Step> {
 
   lent = steps.map(step => {
     at = places.get(step.makes) else return step
-    has_own_points = step.action.inputs().all(input => places.has(input))
-    if not has_own_points and (to_all or keeps_opening(needed, at)) { needed[at] } else { step }
+    if step.action.inputs().all(input => places.has(input)) { return step }
+    if borrowers is :any_circle or keeps_opening(needed, at) { needed[at] } else { step }
   })
 
   proof can_stand_in(lent, steps)

@@ -89,6 +89,7 @@ test "a circle that's left out brings none forward, and the next is opened by it
   expect needed_of(start[..] + rest) == corners + [start[1], circle(21, 0, 0, 2)] + rest
 }
 
+// This takes the second try in `compass_steps`, since circle 11's own points need its lender.
 test "a circle isn't drawn just to measure its own radius from" {
   steps = [
     circle(10, 0, 0, 1),
