@@ -110,8 +110,10 @@ pub fn Real.sign(self) -> Sign {
 
 pub fn Real.is_zero(self) -> Bool { @sign() is :zero }
 
-// Unlike `is_zero`, this never fails. It's false where that would.
+// Unlike `is_zero`, these two never fail. Both are false where that would.
 pub fn Real.is_clearly_nonzero(self) -> Bool { @scaled.magnitude.bit_length() > certain_bits }
+
+pub fn Real.is_within_noise(self) -> Bool { @scaled.magnitude.bit_length() <= noise_bits }
 
 pub fn Real.equals(self, other: Real) -> Bool { @minus(other).is_zero() }
 

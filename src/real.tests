@@ -24,6 +24,11 @@ test "a tiny number is real, noise, or too close to tell" {
   expect tenth_to_the(70).sign() == :zero
 }
 
+test "a number is within noise just when its sign is zero" {
+  expect tenth_to_the(70).is_within_noise() and tenth_to_the(70).negated().is_within_noise()
+  expect not tenth_to_the(each(0, 29, 31, 69)).is_within_noise()
+}
+
 test "a tiny length keeps its digits" (places: u8) {
   unit = tenth_to_the(Int(places) % 100)
   expect unit.times(Real(3)).hypot(unit.times(Real(-4))) == unit.times(Real(5))

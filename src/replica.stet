@@ -13,8 +13,10 @@ const side = Real.ratio(1_000_003, 999_983)
 // point is more than a million sides away, all errors have to be smaller in proportion.
 const reach_weight = Real.ratio(1, 1_000_000)
 
-pub type Replica {
-  shapes: List<Shape> = [],
+pub type Replica { shapes: List<Shape> = [], drift: Drift = Drift {} }
+
+// The two may come from different points, since one point's error can tilt a line to another.
+type Drift {
   worst_error: Real = Real(0),
   reach: Real = Real(0),  // how far the farthest point is from the first corner
 }
@@ -37,24 +39,34 @@ pub fn Replica.follow(edit self, action: Action, shape: Shape) {
       radius = @point(from).distance_to(@point(to))
       :curve(:circle(Circle { center: @point(center), radius }))
     }
-    :crossing(first, second) => :point(@crossing_at(first, second, enlarged(shape)))
+    :crossing(first, second) => {
+      expected = enlarged(shape)
+      twin = twin_crossing(@curve(first), @curve(second), expected) else fail Drifted {}
+      @drift.record(twin, expected)
+      if not @drift.is_tolerable() { fail Drifted {} }
+      :point(twin)
+    }
   }
 
   @shapes.push(repeated)
 }
 
-fn Replica.crossing_at(edit self, first: Id, second: Id, expected: Point) -> Point {
-  {
-    crossings = geometry.crossings(@curve(first), @curve(second))
-    found = crossings.first_where(crossing => rough_length(crossing.minus(expected)).is_zero())
-      else fail Drifted {}
-    @worst_error = larger(@worst_error, rough_length(found.minus(expected)))
-    @reach = larger(@reach, rough_length(found))
-    if not @worst_error.times(@reach.times(reach_weight)).is_zero() { fail Drifted {} }
-    found
-  } catch TooClose(_) {
-    fail Drifted {}
-  }
+// Finds the crossing that's where the figure's one puts it, to within the limit on rounding errors.
+// At most one can be, since two crossings are never that close to each other.
+fn twin_crossing(first: Curve, second: Curve, expected: Point) -> Point? {
+  // The figure could tell how its curves meet. If the replica can't, the two have drifted apart.
+  crossings = geometry.crossings(first, second) catch TooClose(_) { return none }
+  crossings.first_where(crossing => rough_length(crossing.minus(expected)).is_within_noise())
+}
+
+fn Drift.record(edit self, twin: Point, expected: Point) {
+  @worst_error = larger(@worst_error, rough_length(twin.minus(expected)))
+  @reach = larger(@reach, rough_length(twin))
+}
+
+// Up to a million sides away, this asks no more of an error than `twin_crossing` has.
+fn Drift.is_tolerable(self) -> Bool {
+  @worst_error.times(@reach.times(reach_weight)).is_within_noise()
 }
 
 // This is within one and a half times the true length, and needs no square root.
