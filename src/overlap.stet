@@ -16,13 +16,13 @@ pub fn joined(figure: Figure, segments: [Segment]) -> List<Segment> {
   // No stretch is lost.
   claim if succeeds {
     every segment in segments {
-      any stroke in result { covers(figure, segments, stroke, segment) }
+      any painted in result { covers(figure, segments, painted, segment) }
     }
   }
 
   // None is invented.
   claim if succeeds {
-    every stroke in result { is_all_marked(figure, segments, stroke) }
+    every painted in result { is_all_marked(figure, segments, painted) }
   }
 
   by_guide = spans_by_guide(figure, segments)

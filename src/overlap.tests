@@ -20,7 +20,7 @@ test "segments that touch or are apart stay as they were marked" {
 
 type Peg = Int where 0 <= it < 7
 
-// Each gap that's marked gets one coat, and a stroke ends only where no mark runs through.
+// Each gap that's marked gets one coat, and a segment ends only where no mark runs through.
 test "a row is painted once, and broken only where marks meet end to end" (
   marked: List<(Peg, Peg)>,
 ) {
@@ -35,7 +35,7 @@ test "a row is painted once, and broken only where marks meet end to end" (
     }
   }
 
-  strokes = joined_in_row(pairs)
-  expect strokes.size == expected.size
-  for (a, b) in expected { expect strokes.has((a, b)) or strokes.has((b, a)) }
+  painted = joined_in_row(pairs)
+  expect painted.size == expected.size
+  for (a, b) in expected { expect painted.has((a, b)) or painted.has((b, a)) }
 }

@@ -1,4 +1,5 @@
-// The terms that overlap.stet's claims use, and the lemmas for their proof.
+// The terms that overlap.stet's claims use, and the lemmas for their proof. A segment is
+// `marked` before joining, and `painted` after it.
 part of overlap
 
 // These two results are optional so that a proof needn't show that the arithmetic returns.
@@ -19,9 +20,9 @@ spec fn lies_along(figure: Figure, guide: Segment, segment: Segment) -> Bool {
       and coincide(a, b))
 }
 
-// The stroke's ends are those of marked segments on the guide's line.
-spec fn ends_along(figure: Figure, guide: Segment, marked: [Segment], stroke: Segment) -> Bool {
-  every end in [stroke.from, stroke.to] {
+// The painted segment's ends are those of marked segments on the guide's line.
+spec fn ends_along(figure: Figure, guide: Segment, marked: [Segment], painted: Segment) -> Bool {
+  every end in [painted.from, painted.to] {
     any segment in marked {
       (end == segment.from or end == segment.to) and lies_along(figure, guide, segment)
     }
@@ -35,14 +36,14 @@ spec fn passes(figure: Figure, guide: Segment, segment: Segment, spot: Real, sla
     and min(a.units(), b.units()) - slack <= spot.units() <= max(a.units(), b.units()) + slack
 }
 
-// The stroke is on the segment's line, and reaches both of its ends, but for rounding error.
-spec fn covers(figure: Figure, marked: [Segment], stroke: Segment, segment: Segment) -> Bool {
+// The painted segment is on the other's line, and reaches both of its ends, but for rounding error.
+spec fn covers(figure: Figure, marked: [Segment], painted: Segment, segment: Segment) -> Bool {
   opaque
   any guide in marked {
     lies_along(figure, guide, segment)
-      and ends_along(figure, guide, marked, stroke)
+      and ends_along(figure, guide, marked, painted)
       and every end in [segment.from, segment.to] {
-        place(figure, guide, end) is some(spot) and passes(figure, guide, stroke, spot, noise())
+        place(figure, guide, end) is some(spot) and passes(figure, guide, painted, spot, noise())
       }
   }
 }
@@ -54,21 +55,21 @@ spec fn is_marked(figure: Figure, guide: Segment, marked: [Segment], spot: Real)
   }
 }
 
-// Wherever the stroke passes, so does one of the marked segments on its line.
-spec fn is_all_marked(figure: Figure, marked: [Segment], stroke: Segment) -> Bool {
+// Wherever the painted segment passes, so does one of the marked segments on its line.
+spec fn is_all_marked(figure: Figure, marked: [Segment], painted: Segment) -> Bool {
   opaque
-  any guide in marked { is_marked_along(figure, guide, marked, stroke) }
+  any guide in marked { is_marked_along(figure, guide, marked, painted) }
 }
 
 spec fn is_marked_along(
   figure: Figure,
   guide: Segment,
   marked: [Segment],
-  stroke: Segment,
+  painted: Segment,
 ) -> Bool {
   opaque
-  ends_along(figure, guide, marked, stroke) and every spot: Real {
-    if passes(figure, guide, stroke, spot, 0) { is_marked(figure, guide, marked, spot) }
+  ends_along(figure, guide, marked, painted) and every spot: Real {
+    if passes(figure, guide, painted, spot, 0) { is_marked(figure, guide, marked, spot) }
   }
 }
 

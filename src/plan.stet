@@ -20,8 +20,9 @@ pub type Plan {
   claim each_made_once(@steps)
   claim each_listed_once(@segments)
 
-pub fn Plan.new(figure: Figure, trimmed: [Segment]) -> Plan {
-  require every segment in trimmed {
+// Takes the segments once they have been trimmed, and those that overlap have been joined.
+pub fn Plan.new(figure: Figure, joined: [Segment]) -> Plan {
+  require every segment in joined {
     segment.from < figure.steps.size and segment.to < figure.steps.size
   }
 
@@ -37,13 +38,13 @@ pub fn Plan.new(figure: Figure, trimmed: [Segment]) -> Plan {
 
   // The plan lists the segments that it was given, and no others.
   claim every listed in result.segments {
-    any segment in trimmed {
+    any segment in joined {
       listed.from == figure.atlas.originals[segment.from]
         and listed.to == figure.atlas.originals[segment.to]
     }
   }
 
-  claim every segment in trimmed {
+  claim every segment in joined {
     is_listed(
       result.segments,
       figure.atlas.originals[segment.from],
@@ -55,7 +56,7 @@ pub fn Plan.new(figure: Figure, trimmed: [Segment]) -> Plan {
     every input in step.action.inputs() { figure.steps[..at][input].makes == input }
   }
 
-  prove every segment in trimmed {
+  prove every segment in joined {
     figure.steps[segment.from].makes == segment.from
       and figure.steps[segment.to].makes == segment.to
   }
@@ -63,9 +64,9 @@ pub fn Plan.new(figure: Figure, trimmed: [Segment]) -> Plan {
   // Pruning comes first, or a dead end that happened on a needed point would become the way to
   // construct it. It comes last too, since a step that's merged away leaves others unused.
   // The corners are exempt at first, so that a crossing that falls on one is merged into it.
-  candidates = figure.steps[..figure.corners.size] + needed_steps(figure.steps, trimmed)
+  candidates = figure.steps[..figure.corners.size] + needed_steps(figure.steps, joined)
   merged = merged_steps(candidates, figure.atlas.originals)
-  segments = merged_segments(trimmed, figure.atlas.originals)
+  segments = merged_segments(joined, figure.atlas.originals)
   Plan { steps: needed_steps(merged, segments), segments }
 }
 

@@ -7,8 +7,11 @@ import big { Integer }
 const fraction_bits = 392
 
 // Below about 1e-69, a difference is rounding error. Above about 1e-30, it's real.
+//
+// The claims go by `noise` and `clear_gap`, which give these limits again on purpose. If those were
+// worked out from these constants, a slip here would change the claims too, and still be proved.
 const noise_bits = fraction_bits - 230
-const certain_bits = fraction_bits - 100
+const clear_gap_bits = fraction_bits - 100
 
 pub type Real { scaled: Integer }
 
@@ -100,18 +103,18 @@ pub fn Real.sign(self) -> Sign {
 
   bits = @scaled.magnitude.bit_length()
   proof big.power_of_two_is_monotonic(min(bits, noise_bits), noise_bits)
-  proof big.power_of_two_is_monotonic(min(bits, certain_bits), certain_bits)
-  proof big.power_of_two_is_monotonic(certain_bits, max(bits - 1, certain_bits))
+  proof big.power_of_two_is_monotonic(min(bits, clear_gap_bits), clear_gap_bits)
+  proof big.power_of_two_is_monotonic(clear_gap_bits, max(bits - 1, clear_gap_bits))
 
   if bits <= noise_bits { return :zero }
-  if bits <= certain_bits { fail TooClose {} }
+  if bits <= clear_gap_bits { fail TooClose {} }
   if @scaled.negative { :negative } else { :positive }
 }
 
 pub fn Real.is_zero(self) -> Bool { @sign() is :zero }
 
 // Unlike `is_zero`, these two never fail. Both are false where that would.
-pub fn Real.is_clearly_nonzero(self) -> Bool { @scaled.magnitude.bit_length() > certain_bits }
+pub fn Real.is_clearly_nonzero(self) -> Bool { @scaled.magnitude.bit_length() > clear_gap_bits }
 
 pub fn Real.is_within_noise(self) -> Bool { @scaled.magnitude.bit_length() <= noise_bits }
 
@@ -138,7 +141,7 @@ pub fn Real.sorts_before(self, other: Real) -> Bool {
 // Returns the nearest whole number. A half goes up, even if rounding error left it just short.
 pub fn Real.rounded(self) -> Integer {
   one = Integer.from_int(1)
-  @scaled.add(one.shl(fraction_bits - 1)).add(one.shl(certain_bits)).shr(fraction_bits)
+  @scaled.add(one.shl(fraction_bits - 1)).add(one.shl(clear_gap_bits)).shr(fraction_bits)
 }
 
 // Returns none if the number is too large for an F64.

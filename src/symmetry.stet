@@ -15,7 +15,7 @@ pub data Motif { marks: List<Mark>, dabs: List<Dab> = [] }
 pub fn reflect(edit figure: Figure, motif: Motif, mirror: Segment) -> Motif {
   motion = Motion.reflection(figure, mirror.from, mirror.to)
   var stock = Stock(figure, ids_in(motif.marks) + [mirror.from, mirror.to])
-  images = moved(edit figure, edit stock, motif.marks, motion)
+  images = construct_images(edit figure, edit stock, motif.marks, motion)
   Motif { marks: distinct_marks(figure, motif.marks + images), dabs: copied(motif.dabs, [motion]) }
 }
 
@@ -39,7 +39,7 @@ pub fn repeat(edit figure: Figure, motif: Motif, around: Repeat) -> Motif {
   var stock = Stock(figure, ids_in(motif.marks) + [around.center, around.from, around.to])
   turns = around.turns(edit figure, edit stock)
   for turn in turns {
-    marks.append(moved(edit figure, edit stock, motif.marks, turn))
+    marks.append(construct_images(edit figure, edit stock, motif.marks, turn))
   }
 
   Motif { marks: distinct_marks(figure, marks), dabs: copied(motif.dabs, turns) }
@@ -157,15 +157,20 @@ fn distinct_dabs(dabs: [Dab]) -> List<Dab> {
   firsts.values()
 }
 
-fn ids_in(motif: [Mark]) -> List<Id> {
-  motif.flat_map(mark => match mark {
+fn ids_in(marks: [Mark]) -> List<Id> {
+  marks.flat_map(mark => match mark {
     :segment(Segment { from, to }) => [from, to]
     :line(line) => [line]
   })
 }
 
-fn moved(edit figure: Figure, edit stock: Stock, motif: [Mark], motion: Motion) -> List<Mark> {
-  motif.map(mark => match mark {
+fn construct_images(
+  edit figure: Figure,
+  edit stock: Stock,
+  marks: [Mark],
+  motion: Motion,
+) -> List<Mark> {
+  marks.map(mark => match mark {
     :segment(segment) => Mark.segment(motion.segment_image(edit figure, edit stock, segment))
     :line(line) => Mark.line(motion.line_image(edit figure, edit stock, line))
   })

@@ -12,7 +12,7 @@ fn mirrored(spot: Spot, from: Spot, to: Spot) -> Point {
   }
 }
 
-fn motif_of(edit figure: Figure, from: Spot, to: Spot) -> List<Mark> {
+fn marks_between(edit figure: Figure, from: Spot, to: Spot) -> List<Mark> {
   [:segment(Segment { from: construct(edit figure, from), to: construct(edit figure, to) })]
 }
 
@@ -26,18 +26,18 @@ test "a reflection lands where algebra puts it" (from: Spot, to: Spot, a: Spot, 
   if from == to or a == b { return }
   var figure = Figure(:square)
   mirror = Segment { from: construct(edit figure, a), to: construct(edit figure, b) }
-  motif = motif_of(edit figure, from, to)
+  given = marks_between(edit figure, from, to)
   steps_before = figure.steps.size
-  marks = reflect(edit figure, Motif { marks: motif }, mirror).marks
+  marks = reflect(edit figure, Motif { marks: given }, mirror).marks
   expect figure.steps.size <= steps_before + 6
-  expect marks[0] == motif[0] and marks.size <= 2
+  expect marks[0] == given[0] and marks.size <= 2
   expect marks[marks.size - 1].joins(figure, mirrored(from, a, b), mirrored(to, a, b))
 }
 
 test "an image that's already there costs no steps" {
   var figure = Figure(:square)
-  motif: List<Mark> = [:segment(Segment { from: 0, to: 1 })]
-  expect reflect(edit figure, Motif { marks: motif }, Segment { from: 0, to: 2 }).marks[1]
+  given: List<Mark> = [:segment(Segment { from: 0, to: 1 })]
+  expect reflect(edit figure, Motif { marks: given }, Segment { from: 0, to: 2 }).marks[1]
     == :segment(Segment { from: 0, to: 3 })
   expect figure.steps.size == 4
 }
@@ -53,8 +53,8 @@ test "quarter turns land where algebra puts them" (from: Spot, to: Spot) {
   var figure = Figure(:square)
   middle = Spot { x: 1, y: 1 }
   around = Repeat { count: 4, center: construct(edit figure, middle), from: 0, to: 1 }
-  motif = motif_of(edit figure, from, to)
-  marks = repeat(edit figure, Motif { marks: motif }, around).marks
+  given = marks_between(edit figure, from, to)
+  marks = repeat(edit figure, Motif { marks: given }, around).marks
   expect marks.size == 4
   for quarters, mark in marks {
     expect mark.joins(figure, turned(from, middle, quarters), turned(to, middle, quarters))
