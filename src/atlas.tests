@@ -1,4 +1,5 @@
 import ./geometry { Circle, Line }
+import ./real { TooClose, tenth_to_the }
 
 type Cell = Int where 0 <= it < 9
 type Kind = point | line | circle
@@ -45,15 +46,15 @@ test "a shape that's nudged is merged, too close to tell, or kept apart" {
   (kind, moves_both_points) = (each(Kind.all), each(true, false))
   from = Point(3, -2).times(Real(each(0, 1, 1_000_000)))
   to = from.plus(Point(1, 1))
-  var atlas = Atlas(), nudge = each(Point(1, 0), Point(0, -1))
+  var atlas = Atlas()
   id = atlas.add(shape_of(kind, from, to))
 
   places = each(28, 33, 47, 52, 66, 71)
-  for _ in 0..places { nudge = nudge.times(Real.ratio(1, 10)) }
+  nudge = each(Point(1, 0), Point(0, -1)).times(tenth_to_the(places))
   nudged = shape_of(kind, if moves_both_points { from.plus(nudge) } else { from }, to.plus(nudge))
   match places {
     28 => expect atlas.find(nudged) is none
     71 => expect atlas.find(nudged) == id
-    else => expect atlas.find(nudged) fails real.TooClose {}
+    else => expect atlas.find(nudged) fails TooClose {}
   }
 }

@@ -1,3 +1,5 @@
+import ./real { half_to_the, tenth_to_the }
+
 // A small grid makes tangents, parallels and coincident curves common.
 type Coordinate = Int where -3 <= it <= 3
 
@@ -18,7 +20,7 @@ fn GridCurve.has(self, point: Point) -> Bool {
   x = point.x.minus(Real(@x))
   y = point.y.minus(Real(@y))
   if @is_circle {
-    return x.squared().plus(y.squared()).equals(Real(@span_squared()))
+    return x.times(x).plus(y.times(y)).equals(Real(@span_squared()))
   }
 
   x.times(Real(@dy)).equals(y.times(Real(@dx)))
@@ -58,14 +60,14 @@ test "curves along one axis touch, nest, coincide or miss" {
 }
 
 test "a line that misses a circle by a hair doesn't touch it" {
-  y = Real(1).plus(Real.ratio(1, 1_000_000_000_000_000_000))
+  y = Real(1).plus(tenth_to_the(18))
   line = Line.through(Point { x: Real(0), y }, Point { x: Real(1), y })
   expect crossings(:line(line), :circle(Circle { center: Point(0, 0), radius: Real(1) })).is_empty()
 }
 
 test "a line that cuts a huge circle by no more than rounding error doesn't touch it" {
   radius = Real(1_000_000_000_000_000)
-  y = radius.minus(Real.ratio(1, 10).power(70))
+  y = radius.minus(tenth_to_the(70))
   line = Line.through(Point { x: Real(0), y }, Point { x: Real(1), y })
   expect crossings(:line(line), :circle(Circle { center: Point(0, 0), radius })) fails TooClose {}
 }
@@ -83,7 +85,7 @@ test "a circle of any size misses, touches or cuts a large one, whichever comes 
 ) {
   (center, through) = (Point(grid.x, grid.y), Point(grid.x + grid.dx, grid.y + grid.dy))
   large = Circle { center, radius: center.distance_to(through) }
-  radius = Real.ratio(1, 2).power(halvings)
+  radius = half_to_the(halvings)
   apart = large.radius.plus(radius.times(Real.ratio(standoff, 2)))
   small = Circle { center: Line.through(center, through).point_at(apart, Real(0)), radius }
 
@@ -94,10 +96,4 @@ test "a circle of any size misses, touches or cuts a large one, whichever comes 
       expect [large, small].all(circle => circle.center.distance_to(point).equals(circle.radius))
     }
   }
-}
-
-fn Real.power(self, exponent: Int) -> Real {
-  var product = Real(1)
-  for _ in 0..exponent { product = product.times(self) }
-  product
 }

@@ -1,18 +1,15 @@
-import ./real { TooClose }
+import ./real { TooClose, half_to_the }
 
 // A length is `whole + gaps / 2^101 + specks / 2^231`. Two gaps are just enough to be a real
 // difference, and two specks are just too much to be rounding error.
 data Length { whole: Few, gaps: Few = 0, specks: Few = 0 }
 type Few = Int where 0 <= it <= 2
 
-fn halved(count: Int, times: Int) -> Real {
-  var number = Real(count)
-  for _ in 0..times { number = number.over(Real(2)) }
-  number
-}
+const gap = half_to_the(101)
+const speck = half_to_the(231)
 
 fn Length.real(self) -> Real {
-  Real(@whole).plus(halved(@gaps, 101)).plus(halved(@specks, 231))
+  Real(@whole).plus(gap.times(Real(@gaps))).plus(speck.times(Real(@specks)))
 }
 
 fn openings_for(lengths: [Length]) -> Openings {

@@ -62,8 +62,6 @@ pub fn Real.sum_of_products(a: Real, b: Real, c: Real, d: Real) -> Real {
   Real { scaled: a.scaled.mul(b.scaled).add(c.scaled.mul(d.scaled)).shr(fraction_bits) }
 }
 
-pub fn Real.squared(self) -> Real { @times(self) }
-
 pub fn Real.over(self, divisor: Real) -> Real {
   scaled = @scaled.shl(fraction_bits).div_rounded(divisor.scaled, :half_even)
     else panic("callers test a divisor's sign first")

@@ -1,6 +1,11 @@
-fn tenth_to_the(power: Int) -> Real {
+// Other modules' tests make their tiny numbers with these two.
+pub fn tenth_to_the(power: Int) -> Real { one_over_power(10, power) }
+
+pub fn half_to_the(power: Int) -> Real { one_over_power(2, power) }
+
+fn one_over_power(base: Int, power: Int) -> Real {
   var value = Real(1)
-  for _ in 0..power { value = value.over(Real(10)) }
+  for _ in 0..power { value = value.over(Real(base)) }
   value
 }
 
@@ -13,7 +18,8 @@ test "arithmetic agrees with whole numbers" (a: i32, b: i32) {
 }
 
 test "rounding error is ignored" (a: u32, b: i32) {
-  expect Real(a).sqrt().squared().equals(Real(a))
+  root = Real(a).sqrt()
+  expect root.times(root).equals(Real(a))
   if b != 0 { expect Real.ratio(a, b).times(Real(b)).equals(Real(a)) }
 }
 

@@ -1,3 +1,5 @@
+import ./real { tenth_to_the }
+
 // A path is written as its points, each of which is two digits: eighths to the right, and up.
 fn eighths(digits: Str) -> Point {
   Point { x: Real.ratio(Int(digits[0] - '0'), 8), y: Real.ratio(Int(digits[1] - '0'), 8) }
@@ -70,7 +72,7 @@ test "a point is off the tile, on a segment, or in one region" {
 }
 
 test "a region that an F64 can't see is still a region" {
-  hair = Real.ratio(1, 100_000_000_000_000).squared()
+  hair = tenth_to_the(28)
   middle = eighths("44")
   corners = [Point(0, 0), Point(3, 0), Point(0, 3)].map(offset => middle.plus(offset.times(hair)))
   regions = Regions(:square, List.filled_by(3, at => Stroke(corners[at], corners[(at + 1) % 3])))
@@ -81,6 +83,6 @@ test "a region that an F64 can't see is still a region" {
 }
 
 test "a point that's too close to a segment to tell isn't placed" {
-  gap = Real.ratio(1, 10_000_000_000).squared().squared()
+  gap = tenth_to_the(40)
   expect on_square(["00 88"]).place_of(eighths("44").plus(Point(0, 1).times(gap))) fails TooClose {}
 }

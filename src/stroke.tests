@@ -1,3 +1,5 @@
+import ./real { tenth_to_the }
+
 type Peg = Int where 0 <= it <= 3
 data Spot { x: Peg, y: Peg }
 
@@ -22,7 +24,7 @@ test "two strokes meet where algebra says" (a: Spot, b: Spot, c: Spot, d: Spot) 
 }
 
 test "a miss that an F64 can't see is still a miss" {
-  hair = Real.ratio(1, 1_000_000_000_000).squared()
+  hair = tenth_to_the(24)
   diagonal = Stroke(Point(0, 0), Point(1, 1))
   half = Real.ratio(1, 2)
   expect diagonal.side_of(Pin(Point { x: half, y: half.plus(hair) })) == :positive
