@@ -214,13 +214,13 @@ same at every size, that each spot is in just one region, and that glazing chang
   a bad crossing that's put into one has to stop the run at its line.
 - Unused constructions, and a segment that's marked again, mustn't change the steps. The proofs alone
   would let them, since a longer way to a point is still one in which every step is used.
-- A simulated painter reads the glazing steps and totals, and checks their rules and the picture. For
+- A simulated glazier reads the glazing steps and totals, and checks their rules and the picture. For
   generated designs on a grid, with islands and symmetries, each region and each refusal has to match
   a model that slices the tile into strips. Without its glazing, the text has to be the plain design's.
 - With `--keep-compass`, the apprentice leaves the compass as it is when told to. Its steps have to match
-  a slow model's rearrangement of the plain ones, with none unused, and the painter has to glaze the
+  a slow model's rearrangement of the plain ones, with none unused, and the glazier has to glaze the
   same regions in the same order. That's done for generated designs too.
-- The apprentice, the painter and the models see only to 1e-9 of a side, and generated designs avoid
+- The apprentice, the glazier and the models see only to 1e-9 of a side, and generated designs avoid
   near misses. Those have tests of their own.
 - Circles with radii down to 1e-29 have to miss, touch or cut a large one as they should, in either order.
 - Two points as close as 2e-30, with rounding errors up to the limit, are used for choices, crossings,

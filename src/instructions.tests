@@ -1,10 +1,10 @@
-import ./apprentice { Stroke, Vec, follow, outline }
-import ./glazier { without_glazing }
-import ./pattern { check_painted, reflected, repeated, whole_line }
 import ./syntax { Mistake }
-import ./workshop {
+import ./tests/helpers/workshop {
   check_design, check_glazed_design, check_kept_design, instructions_for, kept_instructions_for,
 }
+import ./tests/models/paint_model { check_painted, reflected, repeated, whole_line }
+import ./tests/readers/apprentice { Stroke, Vec, follow, outline }
+import ./tests/readers/glazier { without_glazing }
 
 const star6: Str = embed "../examples/star6.girih"
 const rosette8: Str = embed "../examples/rosette8.girih"
@@ -25,7 +25,7 @@ test "the steps are the same at every size" (example: u8, side: Side) {
   expect check_design(source, side).painted.size == segments
 }
 
-test "a painter can follow the glazed rosette, which is drawn just as the plain one is" {
+test "a glazier can follow the glazed rosette, which is drawn just as the plain one is" {
   coats = check_glazed_design(glazed_rosette8).coats
   expect coats.chunks_by(coat => coat.glaze).map(same => "{same.size} {same[0].glaze}")
     == ["4 white", "1 ochre", "8 turquoise", "8 cobalt"]

@@ -1,4 +1,4 @@
-import ./lattice { Spot, construct }
+import ./tests/helpers/lattice { Spot, construct }
 
 test "an image that doesn't land where the symmetry puts it stops the run" {
   var figure = Figure(:square)

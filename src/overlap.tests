@@ -1,4 +1,4 @@
-import ./lattice { Spot, construct }
+import ./tests/helpers/lattice { Spot, construct }
 
 // Joins segments between seven numbered points in a row.
 fn joined_in_row(pairs: [(Int, Int)]) -> List<(Int?, Int?)> {

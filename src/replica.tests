@@ -3,7 +3,7 @@ import big { Integer }
 import random
 import ./real { TooClose }
 import ./syntax { Mistake }
-import ./workshop { instructions_for }
+import ./tests/helpers/workshop { instructions_for }
 
 // Each step doubles the angle at O from M, which starts as no fraction of a circle.
 test "a point that's lost in rounding error isn't printed" {

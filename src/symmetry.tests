@@ -1,6 +1,6 @@
 import ./geometry { Point }
-import ./lattice { Spot, construct }
 import ./real { Real }
+import ./tests/helpers/lattice { Spot, construct }
 
 fn mirrored(spot: Spot, from: Spot, to: Spot) -> Point {
   (dx, dy) = (to.x - from.x, to.y - from.y)

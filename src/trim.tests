@@ -1,5 +1,5 @@
 import ./geometry { Point }
-import ./lattice { Spot, construct }
+import ./tests/helpers/lattice { Spot, construct }
 import ./tile
 
 // Walks along the mark in sixtieths, which land on every crossing with an edge, and keeps the

@@ -1,5 +1,5 @@
 // A model of where curves cross, and of which crossing a choice means. It works in F64s.
-import ./apprentice { Drawn, Vec, shared_chord }
+import ../readers/apprentice { Drawn, Vec, shared_chord }
 
 // An F64 can't safely decide this. It depends on the model alone, and never on the program's
 // answer.

@@ -1,16 +1,16 @@
 // Runs a design, and checks all that the program prints for it.
-import ./apprentice { Paper, follow }
-import ./drawing
-import ./foreman { check_kept_compass }
-import ./glazier { Coat, follow_glazing, without_glazing }
-import ./instructions
-import ./interpreter
-import ./layout { Layout }
-import ./parser { parse_design, parse_library }
-import ./scale { Side }
-import ./viewer { check_glazed_picture, check_picture }
+import ../../drawing
+import ../../instructions
+import ../../interpreter
+import ../../layout { Layout }
+import ../../parser { parse_design, parse_library }
+import ../../scale { Side }
+import ../models/compass_model { check_kept_compass }
+import ../readers/apprentice { Paper, follow }
+import ../readers/glazier { Coat, follow_glazing, without_glazing }
+import ../readers/viewer { check_glazed_picture, check_picture }
 
-const basics: Str = embed "../examples/basics.girih"
+const basics: Str = embed "../../../examples/basics.girih"
 
 // On a tile this large, coordinates are printed finely enough for the glazier to follow.
 pub const huge_side: Side = 1_000_000_000_000
@@ -74,7 +74,7 @@ pub fn check_glazed_design(source: Str) -> Glazed {
   Glazed { instructions: text, paper, coats }
 }
 
-// With --keep-compass, a painter glazes the same regions in the same order.
+// With --keep-compass, a glazier glazes the same regions in the same order.
 pub fn check_kept_glazing(source: Str, plain: Glazed) {
   text = kept_instructions_for(source, huge_side)
   paper = follow(without_glazing(text), side_length(huge_side))

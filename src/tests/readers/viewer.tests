@@ -1,6 +1,6 @@
 // Reads an SVG picture, and checks that it shows just what the apprentice drew and painted.
+import ../../glaze { Glaze }
 import ./apprentice { Drawn, Paper, Vec }
-import ./glaze { Glaze }
 import ./glazier { Coat, area_of }
 
 // A picture's numbers have at least six digits of the side.

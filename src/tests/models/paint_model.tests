@@ -1,5 +1,5 @@
 // A model of what gets painted. It moves each mark by trigonometry, and then cuts it at each edge.
-import ./apprentice { Paper, Stroke, Vec }
+import ../readers/apprentice { Paper, Stroke, Vec }
 
 pub fn whole_line(a: Vec, b: Vec) -> Stroke {
   Stroke { from: a - (b - a) * 1000, to: a + (b - a) * 1000 }

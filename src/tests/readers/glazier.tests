@@ -1,4 +1,4 @@
-// Follows the printed glazing steps as a painter would, and checks the workshop's rules on the way.
+// Follows the printed glazing steps as a glazier would, and checks the workshop's rules on the way.
 // It reads only the text, and has its own geometry.
 import ./apprentice { Paper, Stroke, Vec }
 

@@ -1,12 +1,12 @@
 // Writes glazed designs at random, and compares what's printed for them with a model. Their points
 // are on a small grid, so that paths often touch, cross and overlap.
 import random
-import ./apprentice { Stroke, Vec, outline }
-import ./glazier { is_on, without_glazing }
-import ./mosaic { Cell, cells_of }
-import ./pattern { check_painted, painted_by, reflected, repeated }
-import ./syntax { Mistake }
-import ./workshop { check_glazed_design, check_kept_glazing, huge_side, instructions_for }
+import ../syntax { Mistake }
+import ./helpers/workshop { check_glazed_design, check_kept_glazing, huge_side, instructions_for }
+import ./models/paint_model { check_painted, painted_by, reflected, repeated }
+import ./models/region_model { Cell, cells_of }
+import ./readers/apprentice { Stroke, Vec, outline }
+import ./readers/glazier { is_on, without_glazing }
 
 // The grid has eight cells each way. On a hexagon it's slanted, and two of its corners are off the
 // tile. Its columns run from b to t, and its rows from l to r.
@@ -30,15 +30,15 @@ fn Peg.text(self) -> Text {
   "cross(line(b{@column}, t{@column}), line(l{@row}, r{@row}))"
 }
 
-type Painter { rng: random.Rng, is_square: Bool, source: Text, marked: List<Stroke> = [] }
+type GridDesigner { rng: random.Rng, is_square: Bool, source: Text, marked: List<Stroke> = [] }
 
-fn Painter.position(self, peg: Peg) -> Vec {
+fn GridDesigner.position(self, peg: Peg) -> Vec {
   (x, y) = (F64(peg.column) / 8, F64(peg.row) / 8)
   if @is_square { Vec { x, y } } else { Vec { x: 2 * x - y, y: y * F64(3).sqrt() } }
 }
 
 // Puts some statements in a symmetry, and returns them with all of the copies.
-fn Painter.maybe_copied(edit self, statement: Str, motif: [Stroke]) -> (Text, List<Stroke>) {
+fn GridDesigner.maybe_copied(edit self, statement: Str, motif: [Stroke]) -> (Text, List<Stroke>) {
   (corner, center) = (Vec { x: 0, y: 0 }, @position(Peg { column: 4, row: 4 }))
   match @rng.below(6) {
     0 => ("reflect across line(A, O) \{ {statement} }\n", reflected(motif, corner, center))
@@ -48,7 +48,7 @@ fn Painter.maybe_copied(edit self, statement: Str, motif: [Stroke]) -> (Text, Li
 }
 
 // Marks a path within a small part of the grid or a large one. Most are closed.
-fn Painter.mark(edit self) {
+fn GridDesigner.mark(edit self) {
   (spacing, size) = [(1, 1), (1, 2), (2, 1), (2, 2), (3, 2), (2, 4)][@rng.below(6)]
   (left, bottom) = (@rng.below(9 - spacing * size), @rng.below(9 - spacing * size))
   var pegs = List.filled_by(2 + @rng.below(3), _ => Peg {
@@ -80,7 +80,7 @@ fn Painter.mark(edit self) {
 }
 
 // Adds a `glaze` statement, unless the model refuses it. Then the program has to as well.
-fn Painter.glaze(edit self, painted: [Stroke], cells: [Cell], edit given: Map<Size, Text>) {
+fn GridDesigner.glaze(edit self, painted: [Stroke], cells: [Cell], edit given: Map<Size, Text>) {
   glaze = ["white", "ochre", "turquoise", "green", "cobalt"][@rng.below(5)]
   peg = Peg { column: @rng.below(9), row: @rng.below(9) }
   point = @position(peg)
@@ -112,22 +112,22 @@ fn Painter.glaze(edit self, painted: [Stroke], cells: [Cell], edit given: Map<Si
 test "each spot gets the model's glaze, once" (seed: u64, is_square: Bool) {
   set_time_limit(120s)
   source = "{if is_square { square } else { hexagon }}\n{grid}\n"
-  var painter = Painter { rng: random.new(seed), is_square, source }
-  for _ in 0..painter.rng.below(9) { painter.mark() }
-  unglazed = instructions_for(painter.source, huge_side)
+  var designer = GridDesigner { rng: random.new(seed), is_square, source }
+  for _ in 0..designer.rng.below(9) { designer.mark() }
+  unglazed = instructions_for(designer.source, huge_side)
 
   corners = outline(if is_square { 4 } else { 6 })
-  painted = painted_by(painter.marked, corners)
+  painted = painted_by(designer.marked, corners)
   cells = cells_of(corners, painted)
   var given = Map<Size, Text>()
-  for _ in 0..4 { painter.glaze(painted, cells, edit given) }
-  has_elsewhere = given.is_empty() or painter.rng.chance(0.7)
-  if has_elsewhere { painter.source += "glaze black elsewhere" }
+  for _ in 0..4 { designer.glaze(painted, cells, edit given) }
+  has_elsewhere = given.is_empty() or designer.rng.chance(0.7)
+  if has_elsewhere { designer.source += "glaze black elsewhere" }
 
-  made = check_glazed_design(painter.source)
-  check_painted(made.paper, painter.marked)
+  made = check_glazed_design(designer.source)
+  check_painted(made.paper, designer.marked)
   expect without_glazing(made.instructions) == unglazed
-  check_kept_glazing(painter.source, made)
+  check_kept_glazing(designer.source, made)
 
   by_region = cells.group_by(cell => cell.region)
   expect made.coats.size == if has_elsewhere { by_region.size } else { given.size }

@@ -1,5 +1,5 @@
 // Compares what an apprentice did with --keep-compass and without it, by a slow model of its rules.
-import ./apprentice { Drawn, Paper }
+import ../readers/apprentice { Drawn, Paper }
 
 fn has_same_radius(first: Drawn, second: Drawn) -> Bool {
   first is :circle(_, a) and second is :circle(_, b) and a.is_near(b, 1e-9)

@@ -1,7 +1,7 @@
 // A model of the regions. It slices the tile into strips at each point where anything meets, cuts
 // each strip into cells at the strokes, and joins the cells that touch from one strip to the next.
 import graph
-import ./apprentice { Stroke, Vec }
+import ../readers/apprentice { Stroke, Vec }
 
 const hair = 1e-12
 

@@ -1,16 +1,16 @@
 // Writes designs at random, each statement building on what came before, and works out by a model
 // what they should give.
 import random
-import ./apprentice { Drawn, Paper, Stroke, Vec, outline }
-import ./glazier { without_glazing }
-import ./pattern { check_painted, reflected, repeated, whole_line }
-import ./scale { Side }
-import ./sketch { Unclear, Wish, are_apart, judge }
-import ./syntax { Mistake }
-import ./workshop {
+import ../scale { Side }
+import ../syntax { Mistake }
+import ./helpers/workshop {
   check_design, check_glazed_design, check_kept_design, huge_side, instructions_for,
   kept_instructions_for,
 }
+import ./models/crossing_model { Unclear, Wish, are_apart, judge }
+import ./models/paint_model { check_painted, reflected, repeated, whole_line }
+import ./readers/apprentice { Drawn, Paper, Stroke, Vec, outline }
+import ./readers/glazier { without_glazing }
 
 // An expression, and what the model makes of it.
 data Term { text: Text, shape: Drawn }

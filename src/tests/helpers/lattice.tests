@@ -1,6 +1,6 @@
 // Helps tests to construct the points of a square grid, two cells to the side of a square tile.
-import ./figure { Figure }
-import ./step { Id }
+import ../../figure { Figure }
+import ../../step { Id }
 
 pub type Halves = Int where -2 <= it <= 4
 pub data Spot { x: Halves, y: Halves }
