@@ -1,6 +1,7 @@
 import ./geometry { Point }
 import ./parser { parse_design }
 import ./real { Real }
+import ./tests/helpers/deep_calls { halved }
 import ./trim { trim_all }
 
 fn on_square(body: Str) -> Construction {
@@ -200,8 +201,8 @@ test "a repeat needs a real turn" {
 // Constructs X on the top edge, by halving its distance from D again and again. It's all one line.
 fn close_to_d(halvings: Int) -> Text {
   bisector = "line(cross(a, b, left_of(P, Q)), cross(a, b, right_of(P, Q)))"
-  "procedure half(P, Q) \{ a = circle(P, Q) b = circle(Q, P) return cross(line(P, Q), {bisector}) }"
-    + "X = {"half(D, ".repeat(halvings)}C{")".repeat(halvings)}\n"
+  body = "a = circle(P, Q) b = circle(Q, P) return cross(line(P, Q), {bisector})"
+  "procedure midpoint(P, Q) \{ {body} } X = {halved("C", "D", halvings)}\n"
 }
 
 test "a turn that's only very nearly right is refused" {

@@ -3,6 +3,7 @@ import big { Integer }
 import random
 import ./real { TooClose }
 import ./syntax { Mistake }
+import ./tests/helpers/deep_calls { double_procedure, doubled, halved, nested }
 import ./tests/helpers/workshop { instructions_for }
 
 // Each step doubles the angle at O from M, which starts as no fraction of a circle.
@@ -12,7 +13,7 @@ test "a point that's lost in rounding error isn't printed" {
     O = midpoint(A, C)
     M = midpoint(A, B)
     start = cross(circle(O, M), line(M, C), other_than(M))
-    mark O, {"next_around(O, M, ".repeat(330)}start{")".repeat(330)}
+    mark O, {nested("start", 330, inner => "next_around(O, M, {inner})")}
     """
   expect instructions_for(design, 100) fails Mistake { message, .. }
     and message == Drifted {}.text()
@@ -106,13 +107,13 @@ const far_uses: List<Text> = [
 fn on_diagonal(detours: Int, halvings: Int, doublings: Int) -> Text {
   """
     tile square A, B, C, D
-    procedure double(P, Q) \{ return cross(line(P, Q), circle(Q, P), other_than(P)) }
+    {double_procedure}
     procedure detour(P, B, K) \{ return double(K, double(B, P)) }
     O = midpoint(A, C)
     K = double(O, D)
-    P = {"detour(".repeat(detours)}O{", B, K)".repeat(detours)}
-    Q = {"midpoint(O, ".repeat(halvings)}C{")".repeat(halvings)}
-    F = {"double(O, ".repeat(doublings)}C{")".repeat(doublings)}
+    P = {nested("O", detours, inner => "detour({inner}, B, K)")}
+    Q = {halved("C", "O", halvings)}
+    F = {doubled("C", "O", doublings)}
 
     """
 }
@@ -187,8 +188,8 @@ fn check_twin_circle(detours: Int, center: Str, toward: Str) {
   start = on_diagonal(detours, 0, 0) + """
     E = midpoint(B, C)
     M = midpoint(O, E)
-    N = {"midpoint(O, ".repeat(96)}E{")".repeat(96)}
-    X = {"midpoint(M, ".repeat(46)}{toward}{")".repeat(46)}
+    N = {halved("E", "O", 96)}
+    X = {halved(toward, "M", 46)}
 
     """
   ending = "mark A, cross(circle(O, X), circle(N, X), other_than(X))"

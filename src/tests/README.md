@@ -47,4 +47,5 @@ slip would change both.
 |-|-|
 | helpers/workshop.tests | turns a design into its sheet or its picture, and hands those to the readers |
 | helpers/lattice.tests | constructs the points of a grid in a `Figure`, for the modules' own tests |
+| helpers/deep_calls.tests | writes the nested calls that make points very close, far or inexact |
 | ../real.tests | makes tiny numbers, by `tenth_to_the` and `half_to_the` |

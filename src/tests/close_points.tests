@@ -1,22 +1,13 @@
 // Very close points and tiny circles give the true outcome, or stop the run.
 import server/scenarios
 import ../main { girih, sheet, stopped }
-
-// Constructs a point by halving its distance from `toward` again and again.
-fn halved(point: Str, toward: Str, times: Int) -> Text {
-  "{"midpoint({toward}, ".repeat(times)}{point}{")".repeat(times)}"
-}
-
-// Constructs a point by doubling its distance from `away_from` again and again.
-fn doubled(point: Str, away_from: Str, times: Int) -> Text {
-  "{"double({away_from}, ".repeat(times)}{point}{")".repeat(times)}"
-}
+import ./helpers/deep_calls { double_procedure, doubled, halved }
 
 test "marks that are too close to trim stop the run, with no line to blame" with scenarios {
   // Y is 1e-18 of a side from D, and so 4e-37 below the top edge.
   design = """
     tile square A, B, C, D
-    X = {"midpoint(A, ".repeat(60)}B{")".repeat(60)}
+    X = {halved("B", "A", 60)}
     Y = cross(circle(D, A, X), circle(A, B), nearest(C))
     mark A, Y
     """
@@ -93,7 +84,7 @@ test "a line through two points that are 4e-26 of a side apart leads to no guess
   // P is O again, with a larger rounding error.
   design = """
     tile square A, B, C, D
-    procedure double(P, Q) \{ return cross(line(P, Q), circle(Q, P), other_than(P)) }
+    {double_procedure}
     O = midpoint(A, C)
     P = {doubled(halved("O", "B", 72), "B", 72)}
     Q = {halved("C", "O", 84)}

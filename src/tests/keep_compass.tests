@@ -1,6 +1,7 @@
 // What --keep-compass changes, and what it doesn't.
 import server/scenarios { CommandResult }
 import ../main { girih, sheet, stopped, tent }
+import ./helpers/deep_calls { halved }
 
 const rosette12: Str = embed "../../examples/rosette12.girih"
 
@@ -442,7 +443,7 @@ test "radii that are too close to tell stop only a run that has to compare them"
   // X is 1e-18 of a side from A, and so 4e-37 farther from D than A is.
   unused = """
     tile square A, B, C, D
-    X = {"midpoint(A, ".repeat(60)}B{")".repeat(60)}
+    X = {halved("B", "A", 60)}
     Y = cross(circle(C, D, X), line(A, C), nearest(A))
     mark D, midpoint(A, B)
     """
