@@ -27,6 +27,7 @@ it. The readers follow what was printed, and what they arrive at has to match th
 | random_designs.tests | chains of crossings, with procedures, symmetries and dead ends |
 | random_glazes.tests | glazed paths on a small grid, with islands |
 | ../instructions.tests | the examples, and layers of symmetries over seven points |
+| tilted_lines.tests | uses of a line through two very close points, judged by the same use at an ordinary scale |
 
 The readers and the models have their own geometry. They must never share it with the program, or one
 slip would change both.

@@ -93,26 +93,3 @@ test "a line through two points that are 4e-26 of a side apart leads to no guess
   result = girih("design -s 100 -u halves", design)
   expect result.exit_code == 1 and result.stdout.is_empty()
 }
-
-test "a point that's lost in rounding error stops the run, even if nothing uses it" with scenarios {
-  design = `
-    tile square A, B, C, D
-    # Each turn doubles an angle at O, and so its rounding error. There are 256 turns.
-    procedure turn(O, P, Q) { return cross(circle(O, P), circle(Q, P), other_than(P)) }
-    procedure turn4(O, P, Q) { return turn(O, P, turn(O, P, turn(O, P, turn(O, P, Q)))) }
-    procedure turn16(O, P, Q) { return turn4(O, P, turn4(O, P, turn4(O, P, turn4(O, P, Q)))) }
-    procedure turn64(O, P, Q) { return turn16(O, P, turn16(O, P, turn16(O, P, turn16(O, P, Q)))) }
-    O = cross(line(A, C), line(B, D))
-    M = cross(line(A, B), line(O, cross(circle(A, B), circle(B, A), nearest(O))))
-    start = cross(circle(O, M), line(M, C), other_than(M))
-    unused = turn64(O, M, turn64(O, M, turn64(O, M, turn64(O, M, start))))
-    mark A, C
-    `
-  expect girih("design --size 100", design) == stopped("""
-    design:3: the construction has magnified its rounding errors too much to go on
-      called from design:4
-      called from design:5
-      called from design:6
-      called from design:10
-    """)
-}

@@ -19,3 +19,19 @@ pub fn doubled(point: Str, away_from: Str, times: Int) -> Text {
 
 pub const double_procedure =
   `procedure double(P, Q) { return cross(line(P, Q), circle(Q, P), other_than(P)) }`
+
+// Begins a design whose points P, Q and F are all on the diagonal AC. P is the tile's center O, and
+// each detour makes its rounding error four times as large. Q is close to it, and F is far away.
+pub fn on_diagonal(detours: Int, halvings: Int, doublings: Int) -> Text {
+  """
+    tile square A, B, C, D
+    {double_procedure}
+    procedure detour(P, B, K) \{ return double(K, double(B, P)) }
+    O = midpoint(A, C)
+    K = double(O, D)
+    P = {nested("O", detours, inner => "detour({inner}, B, K)")}
+    Q = {halved("C", "O", halvings)}
+    F = {doubled("C", "O", doublings)}
+
+    """
+}
