@@ -15,6 +15,7 @@ pub table Glaze | color: Str {
 
 // A point of a `glaze` statement, or a copy of one. It only picks a region, and nobody draws it.
 // Its mistakes only show once the run is over, so it keeps the trail that led to its statement.
-pub data Dab { point: Point, glaze: Glaze, trail: Trail }
+// Its copies share that trail.
+pub data Dab { point: Point, glaze: Glaze, trail: Frozen<Trail> }
 
 pub fn Dab.mistake(self, message: Str) -> Mistake { Mistake { trail: @trail, message } }

@@ -119,7 +119,7 @@ fn Run.mark(edit self, parts: [Expression], scope: Scope) {
 
 fn Run.glaze(edit self, glaze: Glaze, points: [Expression], scope: Scope) {
   for id in @points(points, scope) {
-    @dabs.push(Dab { point: @figure.point(id), glaze, trail: @trail })
+    @dabs.push(Dab { point: @figure.point(id), glaze, trail: Frozen.of(@trail) })
   }
 }
 
