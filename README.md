@@ -1,23 +1,13 @@
 # girih
 
-A compass-and-ruler language for tile patterns. A designer writes a construction once. `girih`
-replays it for a tile of any size, and prints the pattern's coordinates and numbered steps for an
-apprentice.
+`girih` is a command for a tile workshop that lays out its patterns with a compass and a ruler. A
+designer writes a construction once, in a small language of lines, circles and crossings. The command
+replays it for a tile of any size, and prints a sheet with the pattern's coordinates and numbered steps
+for an apprentice to follow. The last section says [what's proved and what's only tested](#whats-proved-and-whats-tested).
 
-    stet build
-    tmp/main examples/star6.girih --size 150
-    tmp/main examples/rosette8.girih --use examples/basics.girih --size 150
-    tmp/main examples/rosette12.girih --use examples/basics.girih --size 150 --svg > tmp/rosette.svg
-    tmp/main examples/glazed_rosette8.girih --use examples/basics.girih --size 150
+## Running it
 
-`--size` is the tile's side, in any unit. `--use` loads a file of procedures, and can be repeated.
-`--svg` prints a picture in place of the steps. `--keep-compass` draws circles of one radius
-together. The exit code is 1 for a mistake in the construction, 2 for a bad option or a file that
-can't be read, and 3 if the output was lost.
-
-## A design
-
-This is examples/star6.girih:
+This design is examples/star6.girih:
 
 ```text
 # A six-pointed star.
@@ -31,9 +21,28 @@ repeat 6 around O from A to B {
 }
 ```
 
-The output lists the pattern's points and segments, and then steps such as these:
+From the project's top, build the program with the Stet toolchain, and run it for a tile with sides of
+150:
+
+    stet build
+    tmp/main examples/star6.girih --size 150
+
+It prints this sheet. Here and below, `…` stands for lines that are left out.
 
 ```text
+A hexagon tile with sides of 150
+Trace it on a larger sheet, with an edge at the bottom.
+Coordinates are (right, up) from its bottom left corner.
+
+Points (12)
+  A (0.000, 0.000)
+  …
+Segments (12)
+  A to P1, length 86.603
+  …
+Steps (35)
+   1. Mark A at the tile's bottom left corner: (0.000, 0.000).
+  …
   10. Draw line L3 through A and C.
   11. Draw line L4 through B and F.
   12. Mark P1 at the crossing of L3 and L4: (75.000, 43.301).
@@ -43,6 +52,21 @@ The output lists the pattern's points and segments, and then steps such as these
   …
   35. Paint from P6 to A.
 ```
+
+- `--size` gives the tile's side, in any unit. It has to be above 0, with at most six decimal places.
+  The largest size is 9223372036854.775807, and a larger one is refused with the message about decimal
+  places.
+- `--use` loads a file of procedures, and can be repeated. The other examples need examples/basics.girih.
+- `--svg` prints a picture in place of the sheet.
+- `--keep-compass` draws circles of one radius together.
+
+For example, this draws a glazed rosette:
+
+    tmp/main examples/glazed_rosette8.girih --use examples/basics.girih --size 150 --svg > tmp/rosette.svg
+
+The exit code is 1 for a mistake in the construction, 2 for a bad option or a file that can't be read,
+and 3 if the sheet or the picture couldn't be written in full. If the output of `--help` is lost, the
+exit code is 101, and not 3.
 
 ## The language
 
@@ -85,6 +109,8 @@ may mark and glaze, and may end by returning one or more results. examples/basic
 start from.
 
 ```text
+tile square A, B, C, D
+
 procedure apexes(P, Q) {
   left = cross(circle(P, Q), circle(Q, P), left_of(P, Q))
   return left, cross(circle(P, Q), circle(Q, P), other_than(left))
@@ -104,7 +130,27 @@ the tile is dropped, and the tile's edge counts as on it. One that's on a painte
 run as ambiguous. Two different glazes for one region stop it too. `elsewhere` is allowed once,
 outside blocks and procedures.
 
-A design that glazes gets totals before its steps, and a step for each glazed region after them:
+A design that glazes gets totals before its steps, and a step for each glazed region after them. This
+is examples/island.girih:
+
+```text
+# A square island on a green tile, half white and half bare. It needs basics.girih.
+tile square A, B, C, D
+
+O = cross(line(A, C), line(B, D))
+P = midpoint(A, O)
+Q = midpoint(B, O)
+R = midpoint(C, O)
+S = midpoint(D, O)
+mark P, Q, R, S, P, R
+
+glaze green at A
+glaze white at midpoint(O, S)
+```
+
+Run it like this, and its sheet has the lines below:
+
+    tmp/main examples/island.girih --use examples/basics.girih --size 100
 
 ```text
 Glazes (3)
@@ -112,8 +158,8 @@ Glazes (3)
   green: 1 region, area 7500.000
   bare: 1 region, area 1250.000
   …
-  41. Glaze white inside P, R, S.
-  42. Glaze green inside A, B, C, D; outside P, Q, R, S.
+  34. Glaze white inside P, R, S.
+  35. Glaze green inside A, B, C, D; outside P, Q, R, S.
 ```
 
 - `inside` gives the region's outline, and each `outside` an island in it. No outline visits a point
@@ -130,16 +176,21 @@ Glazes (3)
 
 With `--keep-compass`, once the compass is set for a circle, the later circles of that radius follow
 it at once. The other steps keep their order, and circles are numbered as they're now drawn.
+The six-pointed star then needs just one setting:
+
+    tmp/main examples/star6.girih --size 150 --keep-compass
 
 ```text
-   5. Draw circle C1 around A, through B.
-   6. Draw circle C2 around B, with the same opening.
-   7. Draw line L1 through A and C.
+  13. Draw circle C1 around O, through P1.
+  14. Draw circle C2 around B, with the same opening.
+  15. Draw circle C3 around C, with the same opening.
+  …
+  19. Mark P2 at the right crossing of C1 and C2: (150.000, 86.603).
 ```
 
 - A circle is never drawn before its center is marked, and the steps that mark the center keep their
-  order. So a radius may be set more than once. The twelvefold rosette's 13 radii take 17 settings, in
-  place of 44.
+  order. So a radius may be set more than once. The 13 radii of examples/rosette12.girih take 17
+  settings, in place of 44.
 - A point that only gave the radius of a circle with "the same opening" is left out, with all that only
   it needed. Each sheet is numbered without gaps, so points and lines may get other numbers too, and an
   outline may give coordinates in place of a label.
@@ -156,6 +207,30 @@ between, the run stops as too close to tell. It also stops once any point's roun
 If a construction has a point more than a million sides away, the limit on errors shrinks in proportion.
 
 ## What's proved, and what's tested
+
+A workshop can rely on the rules below. A rule that's proved holds for every design, and one that's
+only tested has held for every design that was tried.
+
+These are proved of the steps that the program works out. Putting them into words is only tested.
+- No step uses a point, a line or a circle that an earlier step hasn't made.
+- Nothing is drawn unless a later step or a painted segment uses it.
+- No shape is drawn twice, and no segment is listed twice. Judging whether two shapes coincide is only
+  tested.
+- With `--keep-compass`, the same segments are painted in the same order, and "the same opening" gives
+  the right circle.
+
+These are only tested.
+- An apprentice who follows the steps arrives at the printed coordinates, by the same steps at every size.
+- All that was marked inside the tile is painted, and nothing outside it.
+- Every spot between the lines is in just one region, which is glazed once or left bare.
+- The program never guesses a crossing, a region or a glaze. It's proved that it chooses a crossing only
+  if that one alone fits, going by the numbers that it has worked out. But their rounding errors are
+  estimated and not bounded, so for very close points, "never guesses" is tested, and not proved.
+
+To check all this, run `stet prove --thorough` and then `stet test --thorough --scripts`.
+src/tests/README.md says how the tests fit together. The rest of this page has the details.
+
+### The proofs
 
 The proofs are about each stage by itself. Passing one stage's results to the next, and turning the
 steps into words or a picture, is only tested. No proof rules out a crash or a run that never ends.
@@ -198,13 +273,17 @@ the glazing and the picture stay the same.
 | Totals | Each glaze that's used, and bare clay, is listed once, with its regions' count and their exact area less their islands'. Before rounding, the totals add up to the area of all the regions. | Measuring an outline's area, and the totals' order. |
 | Printing | Steps or a picture are printed just when the run succeeds. A run that fails doesn't exit with 0. | What's printed, and that a refused crossing fails the whole run. |
 
-**Checked on every run:** each point that's constructed for a copy lands where the symmetry puts it,
-each repeat closes its circle, and each crossing that's constructed comes out the same, to about
+### The checks on every run
+
+Every run checks that each point that's constructed for a copy lands where the symmetry puts it, that
+each repeat closes its circle, and that each crossing that's constructed comes out the same, to about
 1e-69, on a tile of another size. That estimates the rounding errors, but doesn't bound them. The
 copies of a glaze's points, and the crossings of painted segments, aren't repeated in that way. The
 regions' areas have to add up to the tile's, to about 1e-69.
 
-**Only tested:** the last column above, trimming, the language, the labels, that the steps are the
+### The tests
+
+The table's last column is only tested. So are trimming, the language, the labels, that the steps are the
 same at every size, that each spot is in just one region, and that glazing changes no other step.
 - A simulated apprentice follows the printed text, and has to reach the printed coordinates. The
   picture has to show just what it drew and painted, and the steps have to be those for a size of 1.

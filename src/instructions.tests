@@ -9,6 +9,7 @@ import ./tests/readers/glazier { without_glazing }
 const star6: Str = embed "../examples/star6.girih"
 const rosette8: Str = embed "../examples/rosette8.girih"
 const glazed_rosette8: Str = embed "../examples/glazed_rosette8.girih"
+const island: Str = embed "../examples/island.girih"
 const star10: Str = embed "../examples/star10.girih"
 const rosette12: Str = embed "../examples/rosette12.girih"
 
@@ -32,6 +33,12 @@ test "a glazier can follow the glazed rosette, which is drawn just as the plain 
   side: Side = each(0.000001, 150, 9_223_372_036_854.775807)
   expect without_glazing(instructions_for(glazed_rosette8, side))
     == instructions_for(rosette8, side)
+}
+
+test "a glazier can follow the island that README.md shows" {
+  expect check_glazed_design(island).instructions.ends_with(
+    "  34. Glaze white inside P, R, S.\n  35. Glaze green inside A, B, C, D; outside P, Q, R, S.\n"
+  )
 }
 
 test "an apprentice can follow each example when the compass is kept" {
